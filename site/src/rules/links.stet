@@ -1,0 +1,110 @@
+// The references between files. A file is known here by its position in the file list, and a set of
+// files is a list with a flag for each.
+
+pub data Reference { from: Size, to: Size }
+
+// `targets[file]` has the files that it refers to, and `sources[file]` those that refer to it.
+pub type Links { pub readonly targets: List<List<Size>>, pub readonly sources: List<List<Size>> }
+  claim @sources.size == @targets.size
+  claim every from in 0..@targets.size {
+    every to in @targets[from] { to < @targets.size and @sources[to].has(from) }
+  }
+  claim every to in 0..@sources.size {
+    every from in @sources[to] { from < @targets.size and @targets[from].has(to) }
+  }
+
+pub fn Links.new(file_count: Size, references: [Reference]) -> Links {
+  require references.all(it => it.from < file_count and it.to < file_count)
+  claim result.file_count() == file_count
+  claim every reference in references { result.targets[reference.from].has(reference.to) }
+
+  var links = Links {
+    targets: List.filled(file_count, List<Size>()),
+    sources: List.filled(file_count, List<Size>()),
+  }
+
+  for reference in references { links.add(reference.from, reference.to) }
+  links
+}
+
+fn Links.add(edit self, from: Size, to: Size) {
+  require from < @file_count() and to < @file_count()
+
+  @targets[from].push(to)
+  @sources[to].push(from)
+}
+
+pub fn Links.file_count(self) -> Size { @targets.size }
+
+// No file in the set refers to one that's outside it.
+pub spec fn Links.is_closed(self, set: [Bool]) -> Bool {
+  set.size == @file_count() and every from in 0..set.size {
+    if set[from] {
+      every to in @targets[from] { set[to] }
+    }
+  }
+}
+
+pub spec fn is_within(part: [Bool], whole: [Bool]) -> Bool {
+  part.size == whole.size and every file in 0..part.size {
+    if part[file] { whole[file] }
+  }
+}
+
+// Each of these files refers to the next.
+pub spec fn Links.is_chain(self, chain: [Size]) -> Bool {
+  chain.size > 0
+    and (every file in chain { file < @file_count() })
+    and (every at in 1..chain.size { @targets[chain[at - 1]].has(chain[at]) })
+}
+
+// Any closed set that has the starts has these files too, so the starts lead to each of them.
+pub spec fn Links.leads_to(self, starts: [Bool], files: [Bool]) -> Bool {
+  every set: List<Bool> {
+    if is_within(starts, set) and @is_closed(set) { is_within(files, set) }
+  }
+}
+
+spec fn Links.has_targets_in(self, file: Size, set: [Bool]) -> Bool {
+  every to in @targets[file] { set[to] }
+}
+
+// Returns the starts and all that they lead to, and nothing else.
+pub fn Links.reach(self, starts: [Bool]) -> List<Bool> {
+  require starts.size == @file_count()
+  claim is_within(starts, result) and @is_closed(result) and @leads_to(starts, result)
+
+  var is_reached: List<Bool> = starts, pending = List<Size>()
+  for file in 0..starts.size {
+    if starts[file] { pending.push(file) }
+  }
+
+  while pending.pop() is some(from) {
+    invariant is_within(starts, is_reached) and @leads_to(starts, is_reached)
+    invariant every file in pending { file < starts.size and is_reached[file] }
+    invariant every file in 0..starts.size {
+      if is_reached[file] { pending.has(file) or @has_targets_in(file, is_reached) }
+    }
+
+    for at, to in @targets[from] {
+      invariant every done in 0..at { is_reached[@targets[from][done]] }
+      invariant every file in 0..starts.size {
+        if is_reached[file] and file != from {
+          pending.has(file) or @has_targets_in(file, is_reached)
+        }
+      }
+
+      if is_reached[to] { continue }
+      is_reached[to] = true
+      pending.push(to)
+    }
+  }
+
+  is_reached
+}
+
+// A chain of any length that starts in a closed set never leaves it.
+pub proof fn chain_stays_inside(links: Links, set: [Bool], chain: [Size]) {
+  require links.is_closed(set) and links.is_chain(chain) and set[chain[0]]
+  claim every at in 0..chain.size { set[chain[at]] }
+}
