@@ -1,6 +1,4 @@
-fn links_of(file_count: Size, pairs: [(Size, Size)]) -> Links {
-  Links(file_count, pairs.map(((from, to)) => Reference { from, to }))
-}
+import ./drawn { links_of }
 
 test "a search follows references forward, and goes round a circle once" {
   links = links_of(5, [(0, 1), (1, 2), (2, 1), (3, 0)])

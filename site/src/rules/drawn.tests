@@ -1,0 +1,29 @@
+// Small graphs for generated tests, and a slow, plain way to search them.
+import ./links { Links, Reference }
+
+pub const file_count = 9
+
+pub type SomeFile = Int where 0 <= it < file_count
+
+pub fn links_of(count: Size, pairs: [(Size, Size)]) -> Links {
+  Links(count, pairs.map(((from, to)) => Reference { from, to }))
+}
+
+pub fn drawn_links(pairs: [(SomeFile, SomeFile)]) -> Links {
+  Links(file_count, pairs.map(((from, to)) => Reference { from, to }))
+}
+
+// `result[a][b]` says whether a is b, or leads to it by any chain of references.
+pub fn closure(pairs: [(SomeFile, SomeFile)]) -> List<List<Bool>> {
+  var leads = List.filled_by(file_count, a => List.filled_by(file_count, b => a == b))
+  for (from, to) in pairs { leads[from][to] = true }
+  for via in 0..file_count {
+    for a in 0..file_count {
+      for b in 0..file_count {
+        if leads[a][via] and leads[via][b] { leads[a][b] = true }
+      }
+    }
+  }
+
+  leads
+}
