@@ -1,0 +1,32 @@
+// Tools spell one path in several ways, and a reference that's missed for its spelling would put a
+// file that's in use in the queue.
+import unicode
+
+// Writes a path with forward slashes, and without Godot's "res://" or steps such as "./".
+pub fn tidy(path: Str) -> Text {
+  slashed = path.trim_prefix("res://").replace(`\`, "/")
+  var parts = List<Str>()
+  for part in slashed.split('/') {
+    if part == ".." and parts.last() is some(parent) and parent != ".." {
+      _ = parts.pop()
+    } else if part != "" and part != "." {
+      parts.push(part)
+    }
+  }
+
+  if slashed.starts_with("/") { "/{parts.join("/")}" } else { parts.join("/") }
+}
+
+// Paths that could be the same file on some machine have the same key.
+pub fn key(path: Str) -> Text { unicode.fold_simple(unicode.nfc(tidy(path))) }
+
+pub fn name(path: Str) -> Str { path.cut_last('/').1 else path }
+
+// The folder that a file is in, with its last slash. It's empty for a file at the top.
+pub fn folder(path: Str) -> Str { path.trim_suffix(name(path)) }
+
+expect tidy(`.\art\\old\..\Rock.png`) == "art/Rock.png"
+expect tidy("/game/./a.png") == "/game/a.png" and tidy("../../a.png") == "../../a.png"
+expect key("res://Art/E\u{301}pe\u{301}e.PNG") == "art/épée.png"
+expect (folder("art/old/a.png"), name("art/old/a.png")) == ("art/old/", "a.png")
+expect (folder("a.png"), name("a.png")) == ("", "a.png")

@@ -1,0 +1,70 @@
+fn loads(written: Str, path: Str) -> Bool { Pattern(written).matches(Subject(path)) }
+
+test "each way to write a gap reads as a star" {
+  gap = each(
+    "*",
+    "?",
+    `{n}`,
+    `{}`,
+    `{{n}}`,
+    `${n}`,
+    `#{n}`,
+    "$n",
+    "$(n)",
+    "<n>",
+    "[0-9]",
+    "%s",
+    "%02d",
+    "%lld",
+    "%1$s",
+    "%(n)s",
+  )
+  expect Pattern("sfx/hit_{gap}.wav").shape == "sfx/hit_*.wav"
+}
+
+test "a line of code is read by its strings" {
+  expect Pattern(`"maps/" + name + ".map"`).shape == "maps/*.map"
+  expect Pattern(`'vo/' .. lang .. '/hi.ogg'`).shape == "vo/*/hi.ogg"
+  expect Pattern(`load("res://ui/" + icon, "Texture")`).shape == "*ui/*"
+  expect Pattern(`f"vo/{lang}/hi.ogg"`).shape == "*vo/*/hi.ogg"
+}
+
+test "strings that aren't part of the name never narrow a pattern" {
+  expect loads(`"ui/" + config["icon"] + ".png"`, "ui/sword.png")
+  expect loads(`join("ui", icon, "big")`, "ui/sword/big.png")
+  expect loads(`"ui/%s.png" % "sword"`, "ui/sword.png")
+  expect loads(`load("../ui/" + icon)`, "game/ui/sword.png")
+}
+
+test "case, slashes, leading folders and a missing extension don't hide a match" {
+  expect loads(`Portraits\{name}_sad`, "Assets/Resources/portraits/Wren_SAD.png")
+  expect loads("art/**/rock.png", "art/rock.png") and loads("art/**/rock.png", "art/a/b/rock.png")
+  expect loads("smith's_*.png", "smith's_anvil.png")
+  expect loads("a[1].png", "a[1].png") and loads("100%", "100%")
+}
+
+test "a pattern doesn't match just anything" {
+  expect not loads("sfx/hit_%d.wav", "sfx/miss_1.wav")
+  expect not loads("sfx/hit_%d.wav", "old_sfx/hit_1.wav")
+  expect not loads("sfx/hit_%d.wav", "sfx/hit_1.wave")
+}
+
+type Letter = Int where 0 <= it < 8
+
+fn spell(letters: [Letter]) -> Text {
+  letters.map(at => ["a", "B", "é", "_", "7", " ", "x/y", "x.y"][at]).join("")
+}
+
+test "a pattern matches whatever fills its gaps" (pieces: List<(List<Letter>, List<Letter>)>) {
+  var written = "a", path = "a"
+  for (fixed, filling) in pieces {
+    written.add("{spell(fixed)}%s")
+    path.add("{spell(fixed)}{spell(filling)}")
+  }
+
+  expect loads(written, path) and loads(written, "assets/{path}.png")
+}
+
+test "two gaps in a row keep the slash that follows them" {
+  expect Pattern("%s%d/a.png").shape == "*/a.png"
+}
