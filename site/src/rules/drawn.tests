@@ -1,5 +1,7 @@
 // Small graphs for generated tests, and a slow, plain way to search them.
 import ./links { Links, Reference }
+import ./patterns { Pattern }
+import ./project { Asset, Project }
 
 pub const file_count = 9
 
@@ -26,4 +28,13 @@ pub fn closure(pairs: [(SomeFile, SomeFile)]) -> List<List<Bool>> {
   }
 
   leads
+}
+
+// File n is called "fn", and has 2^n bytes, so that a total shows just which files are in it.
+pub fn project_of(take links: Links, shipped: [Int], patterns: [Str]) -> Project {
+  assets = List.filled_by(links.file_count(), file => {
+    Asset { path: "f{file}", bytes: 1 << file, is_shipped: shipped.has(file) }
+  })
+
+  Project(assets, links, patterns.map(written => Pattern(written)))
 }

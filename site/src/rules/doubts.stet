@@ -1,0 +1,28 @@
+// Which files the game might load, though no reference says so.
+import ./project { Project, is_matched }
+
+// A `matched` file fits a loading pattern. If that were loaded, the `needed` files would be too.
+pub type Doubt = clear | matched | needed
+
+pub fn find(project: Project) -> List<Doubt> {
+  claim result.size == project.file_count()
+  claim every file in 0..result.size {
+    (result[file] == :matched) == is_matched(project.patterns, project.assets[file].path)
+  }
+
+  claim every from in 0..result.size {
+    if result[from] != :clear {
+      every to in project.links.targets[from] { result[to] != :clear }
+    }
+  }
+
+  has_match = project.matches.map(found => not found.is_empty())
+  is_needed = project.links.reach(has_match)
+  List.filled_by(project.file_count(), file => doubt_of(has_match[file], is_needed[file]))
+}
+
+table doubt_of(has_match: Bool, is_needed: Bool) -> Doubt {
+  true | _    => :matched
+  _    | true => :needed
+  _    | _    => :clear
+}

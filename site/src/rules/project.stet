@@ -1,0 +1,55 @@
+// What's known about a game's files before anyone has decided anything.
+import ./links { Links }
+import ./order { Order }
+import ./patterns { Pattern, Subject }
+
+pub data Asset { path: Text, bytes: Size, is_shipped: Bool = false }
+
+pub type Project {
+  pub readonly assets: List<Asset>,
+  pub readonly links: Links,
+  pub readonly order: Order,
+  pub readonly patterns: List<Pattern>,
+  // For each file, the positions of the patterns that match it.
+  pub readonly matches: List<List<Size>>,
+}
+  claim @links.file_count() == @assets.size and @order.is_safe(@links)
+  claim @matches.size == @assets.size
+  claim every file in 0..@assets.size {
+    @matches[file].is_empty() != is_matched(@patterns, @assets[file].path)
+  }
+
+pub spec fn is_matched(patterns: [Pattern], path: Str) -> Bool {
+  any pattern in patterns { pattern.matches(Subject(path)) }
+}
+
+pub fn Project.new(
+  take assets: List<Asset>,
+  take links: Links,
+  take patterns: List<Pattern>,
+) -> Project {
+  require links.file_count() == assets.size
+
+  matches = assets.map(asset => matching(patterns, asset.path))
+  Project { order: Order(links), assets, links, patterns, matches }
+}
+
+fn matching(patterns: [Pattern], path: Str) -> List<Size> {
+  claim result.is_empty() != is_matched(patterns, path)
+
+  subject = Subject(path)
+  var found = List<Size>()
+  for at, pattern in patterns {
+    if pattern.matches(subject) { found.push(at) }
+  }
+
+  found
+}
+
+pub fn Project.file_count(self) -> Size { @assets.size }
+
+pub fn Project.path(self, file: Size) -> Str { @assets[file].path }
+
+pub fn Project.bytes(self, files: [Size]) -> Int { files.sum(file => @assets[file].bytes) }
+
+pub fn Project.is_in_circle(self, file: Size) -> Bool { @order.is_in_circle(@links, file) }
