@@ -1,0 +1,32 @@
+// What someone has decided so far. Files are named by path, so that the decisions still make sense
+// after a newer file list is pasted in.
+import json { Json }
+import ./fates { Choice, decide }
+import ./project { Project }
+
+pub data Decisions { kept: Set<Text> = Set(), deleted: Set<Text> = Set() }
+pub Decisions is Json
+
+pub fn Decisions.choices(self, project: Project) -> List<Choice> {
+  project.assets.map(asset => @choice(asset.path))
+}
+
+fn Decisions.choice(self, path: Str) -> Choice {
+  if @kept.has(path) { :keep } else if @deleted.has(path) { :delete } else { :undecided }
+}
+
+// Forgets the deletions that can't go ahead, so that none takes effect later by surprise. It
+// returns how many of those files are still in the project.
+pub fn Decisions.drop_refused(edit self, project: Project) -> ignorable Size {
+  var allowed = Set<Text>(), refused: Size = 0
+  for file, fate in decide(project, @choices(project)) {
+    if fate == :deleted {
+      allowed.add(project.path(file))
+    } else if @deleted.has(project.path(file)) {
+      refused += 1
+    }
+  }
+
+  @deleted = allowed
+  refused
+}

@@ -1,0 +1,120 @@
+// Where a cleanup has got to. The page draws all its lists and totals from one of these.
+import ./clusters { Cluster, can_go, counts_each_file_once, share_no_file }
+import ./decisions { Decisions }
+import ./fates { Fate, chain_is_protected, decide }
+import ./project { Project }
+
+// This is a file's fate, with the leftovers split by whether one cluster holds them or several do.
+pub table Standing | label: Str {
+  in_game          | "In the game"
+  kept             | "Kept"
+  shared           | "Shared"
+  queued           | "In the queue"
+  deleted          | "To remove"
+}
+
+pub type Review {
+  pub readonly fates: List<Fate>,
+  pub readonly queue: List<Cluster>,
+  pub readonly removals: List<Size>,
+  pub readonly freed: Int,
+  // For each file, the position in the queue of the cluster that has it.
+  pub readonly places: List<Size?>,
+}
+
+spec fn starts_at_shipped_or_kept(project: Project, decisions: Decisions, chain: [Size]) -> Bool {
+  project.links.is_chain(chain)
+    and (project.assets[chain[0]].is_shipped or decisions.kept.has(project.assets[chain[0]].path))
+}
+
+spec fn Review.spares(self, file: Size) -> Bool {
+  not @removals.has(file) and every cluster in @queue { not cluster.files.has(file) }
+}
+
+// Whatever refers to a removed file is removed too, either before it or along with it.
+spec fn breaks_no_reference(project: Project, removals: [Size]) -> Bool {
+  every at, file in removals {
+    every from in project.links.sources[file] {
+      removals[..at].has(from)
+        or (removals.has(from) and project.order.ranks[from] == project.order.ranks[file])
+    }
+  }
+}
+
+pub fn Review.new(project: Project, decisions: Decisions) -> Review {
+  // Nothing reachable from a shipped or kept file is offered for deletion, or removed.
+  claim every chain: List<Size> {
+    if starts_at_shipped_or_kept(project, decisions, chain) { result.spares(chain[chain.size - 1]) }
+  }
+
+  // Each cluster shows space that only it holds, and the largest comes first.
+  claim every cluster in result.queue { can_go(project, result.fates, cluster.files) }
+  claim every at in 1..result.queue.size { result.queue[at - 1].bytes >= result.queue[at].bytes }
+
+  // Freed space counts each file once.
+  claim every cluster in result.queue { counts_each_file_once(project, cluster) }
+  claim share_no_file(result.queue)
+  claim result.freed == result.removals.sum(file => project.assets[file].bytes)
+  claim every file in result.removals { result.removals.count_of(file) == 1 }
+
+  // The removal list has only what was chosen, in a safe order.
+  claim every file in result.removals { decisions.deleted.has(project.assets[file].path) }
+  claim breaks_no_reference(project, result.removals)
+
+  decided = decide(project, decisions.choices(project))
+  prove every chain: List<Size> {
+    if starts_at_shipped_or_kept(project, decisions, chain) {
+      decided[chain[chain.size - 1]].is_protected()
+    }
+  } by {
+    chain_is_protected(project, decided, chain)
+  }
+
+  queue = clusters.queue(project, decided)
+  removals = project.order.select(decided.map(fate => fate == :deleted))
+  places = find_places(queue, project.file_count())
+  Review { freed: project.bytes(removals), fates: decided, queue, removals, places }
+}
+
+fn find_places(queue: [Cluster], file_count: Size) -> List<Size?> {
+  var places = List<Size?>.filled(file_count, none)
+  for place, cluster in queue {
+    for file in cluster.files { places[file] = place }
+  }
+
+  places
+}
+
+pub fn Review.standing(self, file: Size) -> Standing {
+  match @fates[file] {
+    :in_game => :in_game
+    :kept => :kept
+    :leftover => if @places[file] is none { :shared } else { :queued }
+    :deleted => :deleted
+  }
+}
+
+pub data Total { key standing: Standing, files: Int = 0, bytes: Int = 0 }
+
+pub fn Review.totals(self, project: Project) -> List<Total> {
+  var totals = Standing.all.map(standing => Total { standing })
+  for file, asset in project.assets {
+    edit total = totals[Int(@standing(file))]
+    total.files += 1
+    total.bytes += asset.bytes
+  }
+
+  totals
+}
+
+// The removals in steps. A step is one file, or a circle of files, which can only go together.
+pub fn Review.steps(self, project: Project) -> List<List<Size>> {
+  ranks = project.order.ranks
+  var steps = List<List<Size>>()
+  for at, file in @removals {
+    if at == 0 or ranks[file] != ranks[@removals[at - 1]] { steps.push([]) }
+    steps[steps.size - 1].push(file)
+  }
+
+  steps
+}
