@@ -1,0 +1,51 @@
+fn entries(pasted: Str) -> List<(Text, Size)> {
+  var problems = List<Problem>()
+  assets = read(pasted, edit problems)
+  expect problems.is_empty()
+  assets.map(asset => (asset.path, asset.bytes))
+}
+
+fn complaints(pasted: Str) -> List<Text> {
+  var problems = List<Problem>()
+  _ = read(pasted, edit problems)
+  problems.map(problem => "{problem.severity.name} {problem.line else 0}")
+}
+
+test "a size can come first or last, in bytes or with a unit" {
+  line = each(
+    "art/old rock.png 2400000",
+    "art/old rock.png\t2.4 MB",
+    "art/old rock.png,2400000",
+    "art/old rock.png, 2,400 kB",
+    `"art\old rock.png","2400000"`,
+    "2400000\t./art/old rock.png",
+    "2.4 mb art/old rock.png",
+  )
+  expect entries(line) == [("art/old rock.png", 2_400_000)]
+}
+
+test "numbers and letters in a name aren't taken for its size" {
+  expect entries("take 2 300\nempty 0") == [("take 2", 300), ("empty", 0)]
+  expect entries("300 take 2\n1 KiB a.png") == [("take 2", 300), ("a.png", 1024)]
+  expect entries("300\tb side.ogg") == [("b side.ogg", 300)]
+}
+
+test "a line that can't be read is an error" {
+  line = each(
+    "a.png",
+    "300",
+    "a.png -3",
+    "a.png\tTexture\t300",
+    "a.png 9000 PB",
+    "a.png 2 PB",
+    "a.png 1,5 MB",
+  )
+  expect complaints("fine.png 1\n\n{line}") == ["error 3"]
+}
+
+test "folders and repeated files would count bytes twice, so they're left out" {
+  pasted = "5\t./art/old/a.png\n5\tart\\old\\a.png\n5\t./art/old\n5\t./art\n5\t."
+  var problems = List<Problem>()
+  expect read(pasted, edit problems) == [Asset { path: "art/old/a.png", bytes: 5 }]
+  expect complaints(pasted) == ["warning 2", "warning 3", "warning 4", "warning 5"]
+}
