@@ -1,0 +1,60 @@
+const base = Sources {
+  files: "main.scene 1\nold/a.scene 2\nold/b.png 4\nold/B.png 8\nold/c, d.png 16",
+  shipped: "main.scene",
+}
+
+fn complaints(pasted: Sources) -> List<Text> {
+  read(pasted).problems.map(it => "{it.severity.name} in {it.part.name} {it.line else 0}")
+}
+
+fn shipped_bytes(pasted: Sources) -> Int {
+  read(pasted).project.assets.filter(asset => asset.is_shipped).sum(asset => asset.bytes)
+}
+
+test "a reference finds its files however it's spelled" {
+  references = each(
+    "old/a.scene -> old/b.png",
+    "old/a.scene\told/b.png",
+    `"old/a.scene","old/b.png"`,
+    `.\OLD\A.scene → res://old/b.PNG`,
+    "old/a.scene->b.png, ../old/b.png,",
+  )
+  reading = read(Sources { ..base, references })
+  expect reading.problems.is_empty()
+  expect reading.project.links.targets == [[], [2, 3], [], [], []]
+}
+
+test "a name may have a comma in it" {
+  alone = read(Sources { ..base, references: "main.scene -> old/c, d.png" })
+  expect alone.project.links.targets[0] == [4]
+  among_others = read(Sources { ..base, references: "main.scene -> old/c, d.png, old/a.scene" })
+  expect among_others.project.links.targets[0] == [4, 1]
+}
+
+test "a chain through a file that isn't listed still protects its end" {
+  pasted = Sources { ..base, references: "main.scene -> lost.mat\nlost.mat -> old/a.scene" }
+  expect complaints(pasted) == ["warning in references 1", "warning in references 2"]
+  expect shipped_bytes(pasted) == 1 + 2 and not read(pasted).has_errors()
+}
+
+test "a reference that can't be read is an error" {
+  references =
+    each("main.scene old/b.png", "-> old/b.png", "main.scene -> old/a.scene -> old/b.png")
+  expect complaints(Sources { ..base, references }) == ["error in references 1"]
+}
+
+test "what ships can be a file, a folder or a wildcard" {
+  expect shipped_bytes(Sources { ..base, shipped: "OLD/" }) == 30
+  expect shipped_bytes(Sources { ..base, shipped: "*.scene" }) == 3
+  expect complaints(Sources { ..base, shipped: "main.scene\nol" }) == ["error in shipped 2"]
+  expect complaints(Sources {}) == ["error in files 0", "error in shipped 0"]
+}
+
+test "a pattern keeps its note, and one that matches nothing is pointed out" {
+  pasted = Sources { ..base, patterns: "old/%s.png\t# ui.lua:4\nnew/*" }
+  expect read(pasted).project.matches == [[], [], [0], [0], [0]]
+  expect read(pasted).project.patterns[0].note == "ui.lua:4"
+  expect complaints(pasted) == ["warning in patterns 2"]
+}
+
+test "no pasted text makes the reader panic" (pasted: Sources) { _ = read(pasted) }
