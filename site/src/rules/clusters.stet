@@ -78,3 +78,15 @@ fn group(files: [Size], held_by: [Holder]) -> List<List<Size>> {
 
   groups
 }
+
+// An `orphaned` cluster's lead was held by a file that's now deleted. One that has `grown` has
+// taken over files that it used to share with a deleted one.
+pub type Change = orphaned | grown
+
+pub fn Cluster.change(self, project: Project, fates: [Fate]) -> Change? {
+  let_go = try @files.first_where(file => {
+    project.links.sources[file].any(from => fates[from] == :deleted)
+  })
+
+  if project.order.ranks[let_go] == project.order.ranks[@lead] { :orphaned } else { :grown }
+}

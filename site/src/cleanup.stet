@@ -1,0 +1,72 @@
+// The page's state: the project, what's been decided about it, and which cluster is open.
+import extra/undo
+import ./input/reading
+import ./rules/decisions { Decisions }
+import ./rules/doubts as doubting
+import ./rules/review { Review }
+import ./sample/sample
+
+// Each step is a copy of all the decisions, which may name tens of thousands of files.
+const undo_steps = 200
+
+// Undo also goes back to the cluster that was open.
+type Snapshot { decisions: Decisions, place: Size }
+
+pub live sources = sample.lanternfall
+pub var decisions = Decisions {}
+var chosen_place: Size = 0
+var history = undo.History<Snapshot>.new(max_steps: undo_steps)
+
+live parsed = reading.read(@sources)
+pub live project = @parsed.project
+pub live doubts = doubting.find(@project)
+pub live review = Review(@project, @decisions)
+
+pub live place: Size = min(@chosen_place, max(@review.queue.size - 1, 0))
+pub live open_cluster = @review.queue.get(@place)
+pub live can_undo = @history.can_undo()
+pub live can_redo = @history.can_redo()
+
+pub fn open(wanted: Int) {
+  if 0 <= wanted < @review.queue.size { @chosen_place = wanted }
+}
+
+pub fn is_doubtful(file: Size) -> Bool { @doubts[file] != :clear }
+
+pub fn keep(file: Size) {
+  var next = copy @decisions
+  next.kept.add(@project.path(file))
+  decide(next)
+}
+
+pub fn delete(files: [Size]) {
+  var next = copy @decisions
+  for file in files { next.deleted.add(@project.path(file)) }
+  decide(next)
+}
+
+// The open cluster stays open if it's still in the queue, even if it has moved.
+fn decide(take next: Decisions) {
+  lead = @open_cluster?.lead
+  next.drop_refused(@project)
+  @history.record(snapshot())
+  @decisions = next
+  if lead is some(file) and @review.places[file] is some(moved_to) { @chosen_place = moved_to }
+}
+
+pub fn step_back() {
+  var wanted = snapshot()
+  if @history.undo(edit wanted) { return_to(wanted) }
+}
+
+pub fn step_forward() {
+  var wanted = snapshot()
+  if @history.redo(edit wanted) { return_to(wanted) }
+}
+
+fn snapshot() -> Snapshot { Snapshot { decisions: @decisions, place: @place } }
+
+fn return_to(wanted: Snapshot) {
+  @decisions = wanted.decisions
+  @chosen_place = wanted.place
+}

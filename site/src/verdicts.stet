@@ -1,0 +1,48 @@
+// What a person can do about a file or a cluster, and what the page says when they've done it.
+import widgets/dialog
+import widgets/toasts
+import ./cleanup
+import ./rules/paths
+import ./words
+
+// A question names this many doubtful files at most.
+const most_named = 3
+
+pub fn keep(file: Size) {
+  cleanup.keep(file)
+  toasts.show("Kept {name_of(file)}, and all that it uses.")
+}
+
+pub action delete(files: List<Size>) {
+  skip if running
+
+  if files.is_empty() { return }
+  if files.any(file => cleanup.is_doubtful(file)) {
+    // Another tab could change the project while the question is open, and renumber its files.
+    asked_about = paths_of(files)
+    if not await confirm_doubtful(files) or paths_of(files) != asked_about { return }
+  }
+
+  freed_before = copy cleanup.review.freed
+  cleanup.delete(files)
+  toasts.show("Added {words.size(cleanup.review.freed - freed_before)} to the removal list.")
+}
+
+fn confirm_doubtful(files: [Size]) -> Bool {
+  doubtful = files.filter(file => cleanup.is_doubtful(file))
+  var names = doubtful[..min(most_named, doubtful.size)].map(file => name_of(file)).join(", ")
+  if doubtful.size > most_named { names.add(" and {doubtful.size - most_named} more") }
+
+  await dialog.confirm(
+    "Delete {doubtful.size.with_noun("doubtful file", "doubtful files")}?",
+    detail: "A script might load {names}. Nothing would look broken until that script ran.",
+    accept: "Delete anyway",
+    is_destructive: true,
+  )
+}
+
+fn paths_of(files: [Size]) -> List<Text?> {
+  files.map(file => cleanup.project.assets.get(file)?.path)
+}
+
+fn name_of(file: Size) -> Text { paths.name(cleanup.project.path(file)) }

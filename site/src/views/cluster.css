@@ -1,0 +1,24 @@
+header { display: flex; gap: 0.5rem 2rem; justify-content: space-between }
+hgroup { min-width: 0; overflow-wrap: anywhere }
+h2 { font-size: 1.6rem }
+.path { min-height: 1lh }
+
+.gain { flex: none; color: var(--muted-foreground); font-size: 0.8rem; text-align: end }
+
+.gain strong {
+  display: block;
+  color: var(--primary-text);
+  font-size: 2.4rem;
+  line-height: 1.2;
+  letter-spacing: -0.03em;
+}
+
+.keep { border-color: var(--kept); color: var(--kept) }
+.delete { border-color: transparent; background: var(--deleted); color: var(--card) }
+.delete:hover { filter: brightness(1.1) }
+
+@media (max-width: 40rem) {
+  header { flex-direction: column }
+  .gain { text-align: start }
+  button { flex-grow: 1 }
+}

@@ -1,0 +1,91 @@
+// The cluster that's open, and the choice to keep or delete it.
+import icons { Icon }
+import ../cleanup
+import ../rules/clusters { Cluster }
+import ../rules/paths
+import ../verdicts
+import ../words
+
+pub view ClusterDetail(cluster: Cluster) {
+  live path = Text(cleanup.project.path(cluster.lead))
+
+  <article class="panel stack" aria-label="Open cluster">
+    <header>
+      <hgroup>
+        <p class="path">{paths.folder(@path)}</p>
+        <h2>{paths.name(@path)}</h2>
+        <p class="story">{story(cluster)}</p>
+      </hgroup>
+      <p class="gain"><strong>{words.size(cluster.bytes)}</strong>"held only by this cluster"</p>
+    </header>
+    <Choices cluster={cluster}/>
+    <Warning cluster={cluster}/>
+  </article>
+}
+
+fn story(cluster: Cluster) -> Text {
+  ranks = cleanup.project.order.ranks
+  circle = cluster.files.count(file => ranks[file] == ranks[cluster.lead])
+  held = cluster.files.size - circle
+  more = held.with_noun("more file", "more files")
+  match (circle, held) {
+    (1, 0) => "Nothing refers to this file."
+    (1, _) => "Nothing refers to this file, and it alone holds {more}."
+    (_, 0) => "Nothing else refers to this circle of {circle} files."
+    else => "Nothing else refers to this circle of {circle} files, and it alone holds {more}."
+  }
+}
+
+// The next cluster takes this one's place at once, so a double click's second half is ignored.
+view Choices(cluster: Cluster) {
+  live certain = cluster.files.filter(file => not cleanup.is_doubtful(file))
+
+  <div class="row">
+    <button class="keep" on.click={if event.click_count < 2 { verdicts.keep(cluster.lead) }}>
+      <Icon name={icons.shield_check}/>"Keep cluster"
+    </button>
+    <button class="delete" on.click={if event.click_count < 2 { verdicts.delete(cluster.files) }}>
+      <Icon name={icons.trash_2}/>"Delete cluster"
+    </button>
+    if 0 < @certain.size < cluster.files.size {
+      <button on.click={if event.click_count < 2 { verdicts.delete(@certain) }}>
+        "Delete all but the doubtful ({words.size(cleanup.project.bytes(@certain))})"
+      </button>
+    }
+  </div>
+}
+
+view Warning(cluster: Cluster) {
+  live doubtful = cluster.files.count(file => cleanup.is_doubtful(file))
+  live needed = cluster.files.count(file => cleanup.doubts[file] == :needed)
+
+  if @doubtful > 0 {
+    <aside class="doubt-note">
+      <Icon name={icons.triangle_alert}/>
+      <strong>"A script might load {words.files(@doubtful)} here by a constructed name."</strong>
+      <ul>
+        for at, files in files_by_pattern(cluster) key at {
+          pattern = cleanup.project.patterns[at]
+          <li>
+            <code>{pattern.written}</code>
+            if pattern.note != "" { " in {pattern.note}" }
+            " matches {paths.name(cleanup.project.path(files[0]))}"
+            if files.size > 1 { " and {files.size - 1} more" }
+          </li>
+        }
+        if @needed > 0 {
+          <li>"A file that matches a pattern uses {words.files(@needed)} here"</li>
+        }
+      </ul>
+    </aside>
+  }
+}
+
+fn files_by_pattern(cluster: Cluster) -> Map<Size, List<Size>> {
+  var matched = Map<Size, List<Size>>()
+  for file in cluster.files {
+    for pattern in cleanup.project.matches[file] { matched.get_or_insert(pattern, []).push(file) }
+  }
+
+  matched
+}
