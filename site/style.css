@@ -25,7 +25,7 @@
 .is-queued { --tone: var(--queued) }
 .is-deleted { --tone: var(--deleted) }
 
-body { background: var(--desk) }
+html, body { background: var(--desk) }
 
 .app > main {
   display: grid;
@@ -46,7 +46,7 @@ body { background: var(--desk) }
   background: var(--card);
 }
 
-.top-bar h1 { display: flex; gap: 0.5rem; align-items: center; font-size: 1rem }
+.top-bar h1 { display: flex; gap: 0.5rem; align-items: center; margin: 0; font-size: 1rem }
 .top-bar h1 svg { width: 1.4rem; height: 1.4rem; color: var(--deleted) }
 .tools { display: flex; margin-inline-start: auto }
 

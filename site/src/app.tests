@@ -87,3 +87,22 @@ test "the queue ends with what was freed" {
 
   expect tab.is_visible("Removing 32 files will free 1.5 GB.")
 }
+
+test "the map has the cluster's files, and those outside it that they use" {
+  tab = open_tab("/")
+  (names, facts) = (tab.texts(css(".file .name")), tab.texts(css(".file .facts")))
+  expect List.filled_by(names.size, at => "{names[at]}: {facts[at]}") == [
+    "abbey.scene: 41 MB · in a circle",
+    "crypt.scene: 27 MB · in a circle",
+    "abbey.lightmap: 164 MB",
+    "nave.mesh: 92 MB",
+    "abbot.prefab: 12 MB",
+    "tombs.mesh: 36 MB",
+    "abbey_choir.ogg: 24 MB",
+    "nave.png: 118 MB",
+    "abbot_stern.png: 5 MB · doubtful",
+    "water.mat: 1 MB · in the game",
+    "mossy_stone.mat: 1 MB · shared",
+  ]
+  expect tab.count(css(".arrow")) == 11 and tab.count(css(".arrow.outside")) == 2
+}

@@ -31,7 +31,10 @@ pub fn open(wanted: Int) {
   if 0 <= wanted < @review.queue.size { @chosen_place = wanted }
 }
 
-pub fn is_doubtful(file: Size) -> Bool { @doubts[file] != :clear }
+// A match is always marked. What a match uses only needs a mark if it could be deleted.
+pub fn is_doubtful(file: Size) -> Bool {
+  @doubts[file] == :matched or (@doubts[file] == :needed and not @review.fates[file].is_protected())
+}
 
 pub fn keep(file: Size) {
   var next = copy @decisions

@@ -13,9 +13,9 @@ h2 { font-size: 1.6rem }
   letter-spacing: -0.03em;
 }
 
-.keep { border-color: var(--kept); color: var(--kept) }
-.delete { border-color: transparent; background: var(--deleted); color: var(--card) }
-.delete:hover { filter: brightness(1.1) }
+.keep { background: var(--kept); color: var(--card) }
+.delete { background: var(--deleted); color: var(--card) }
+.keep:hover, .delete:hover { filter: brightness(1.1) }
 
 @media (max-width: 40rem) {
   header { flex-direction: column }

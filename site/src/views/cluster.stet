@@ -5,6 +5,7 @@ import ../rules/clusters { Cluster }
 import ../rules/paths
 import ../verdicts
 import ../words
+import ./map { ClusterMap }
 
 pub view ClusterDetail(cluster: Cluster) {
   live path = Text(cleanup.project.path(cluster.lead))
@@ -20,6 +21,7 @@ pub view ClusterDetail(cluster: Cluster) {
     </header>
     <Choices cluster={cluster}/>
     <Warning cluster={cluster}/>
+    <ClusterMap cluster={cluster}/>
   </article>
 }
 

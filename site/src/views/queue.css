@@ -5,7 +5,7 @@
   align-items: start;
 }
 
-nav { position: sticky; top: 1rem; min-width: 0 }
+.clusters { position: sticky; top: 1rem; min-width: 0 }
 h2 { margin: 0.25rem 0.85rem 0.5rem }
 ol { max-height: calc(100dvh - 14rem); margin: 0; padding: 2px; overflow-y: auto; list-style: none }
 
@@ -47,6 +47,6 @@ ol { max-height: calc(100dvh - 14rem); margin: 0; padding: 2px; overflow-y: auto
 
 @media (max-width: 56rem) {
   .queue-screen { grid-template-columns: minmax(0, 1fr) }
-  nav { position: static }
+  .clusters { position: static }
   ol { max-height: 12rem }
 }

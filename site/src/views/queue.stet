@@ -9,7 +9,7 @@ import ./cluster { ClusterDetail }
 pub view Queue() {
   if cleanup.open_cluster is some(open) {
     <div class="queue-screen">
-      <nav aria-label="Clusters">
+      <section class="clusters" aria-label="Clusters">
         <h2 class="caption">
           "{cleanup.review.queue.size.with_noun("cluster", "clusters")}, largest first"
         </h2>
@@ -18,7 +18,7 @@ pub view Queue() {
             <li><Entry cluster={it} place={place}/></li>
           }
         </ol>
-      </nav>
+      </section>
       <ClusterDetail cluster={open}/>
     </div>
   } else {

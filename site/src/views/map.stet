@@ -1,0 +1,88 @@
+// A drawing of a cluster's files, and of the references that hold them together.
+import unicode
+import extra/zoomable { Zoomable }
+import ../cleanup
+import ../diagram { Arrow, Node, box_height, box_width }
+import ../rules/clusters { Cluster }
+import ../rules/paths
+import ../words
+
+// A longer name wouldn't fit in its box.
+const name_columns = 24
+
+pub view ClusterMap(cluster: Cluster) {
+  live shown = diagram.of(cluster, cleanup.project)
+  live members_shown = @shown.nodes.count(node => node.is_member)
+
+  <figure>
+    <Zoomable key={cluster.lead} label="Map of the cluster">
+      <svg viewBox="0 0 {@shown.width} {@shown.height}" aria-hidden="true">
+        <marker
+          id="arrowhead"
+          viewBox="0 0 8 8"
+          refX="7"
+          refY="4"
+          markerWidth="5"
+          markerHeight="5"
+          orient="auto"
+        >
+          <path d="M0 0L8 4L0 8z"/>
+        </marker>
+        for arrow in @shown.arrows key (arrow.from.file, arrow.to.file) { <Line arrow={arrow}/> }
+        for node in @shown.nodes { <FileBox node={node} cluster_bytes={cluster.bytes}/> }
+      </svg>
+    </Zoomable>
+    <figcaption>
+      if @members_shown < cluster.files.size {
+        <strong>"The map shows {@members_shown} of {words.files(cluster.files.size)}. "</strong>
+      }
+      "Arrows point to what a file uses. Dashed files are outside the cluster, and stay if it goes."
+    </figcaption>
+  </figure>
+}
+
+view Line(arrow: Arrow) {
+  [a, b, c, d] = arrow.curve()
+
+  <path
+    class="arrow"
+    class.outside={not arrow.to.is_member}
+    d="M{a.0} {a.1}C{b.0} {b.1} {c.0} {c.1} {d.0} {d.1}"
+    marker-end="url(#arrowhead)"
+  />
+}
+
+// A box is filled in proportion to the file's share of the cluster's space.
+view FileBox(node: Node, cluster_bytes: Int) {
+  asset = cleanup.project.assets[node.file]
+
+  <g
+    class="file is-{cleanup.review.standing(node.file).name}"
+    class.outside={not node.is_member}
+    class.doubtful={node.is_member and cleanup.is_doubtful(node.file)}
+    transform="translate({node.x} {node.y})"
+  >
+    <rect class="frame" width={box_width} height={box_height} rx="7"/>
+    if node.is_member {
+      <rect
+        class="share"
+        width={box_width * asset.bytes / max(cluster_bytes, 1)}
+        height={box_height}
+      />
+    }
+    <text class="name" x="11" y="18">{unicode.truncate(paths.name(asset.path), name_columns)}</text>
+    <text class="facts" x="11" y="34">{facts(node)}</text>
+  </g>
+}
+
+fn facts(node: Node) -> Text {
+  var parts: List<Text> = [words.size(cleanup.project.assets[node.file].bytes)]
+  if not node.is_member {
+    parts.push(cleanup.review.standing(node.file).label.lower_ascii())
+  } else if cleanup.project.is_in_circle(node.file) {
+    parts.push("in a circle")
+  }
+
+  if cleanup.is_doubtful(node.file) { parts.push("doubtful") }
+  parts.join(" · ")
+}
