@@ -48,6 +48,8 @@ html, body { background: var(--desk) }
 
 .top-bar h1 { display: flex; gap: 0.5rem; align-items: center; margin: 0; font-size: 1rem }
 .top-bar h1 svg { width: 1.4rem; height: 1.4rem; color: var(--deleted) }
+.top-bar [role="tablist"] { align-self: stretch; margin: 0; border: 0; box-shadow: none }
+[role="tabpanel"] { margin: 0; padding: 0 }
 .tools { display: flex; margin-inline-start: auto }
 
 .panel {
@@ -87,3 +89,10 @@ html, body { background: var(--desk) }
 .doubt-note code { padding: 0; background: none; color: var(--doubt) }
 
 .toasts { --toasts-inset: auto auto 1rem 1rem }
+
+.file-link { display: inline; text-align: start; white-space: normal; overflow-wrap: anywhere }
+.file-link span { font-size: inherit }
+.file-link:hover { color: var(--primary-text); text-decoration: underline }
+
+.swatch { display: inline-flex; gap: 0.4rem; align-items: center; white-space: nowrap }
+.swatch::before { content: ""; width: 0.6rem; height: 0.6rem; border-radius: 3px; background: var(--tone) }

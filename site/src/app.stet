@@ -1,17 +1,38 @@
 import icons { Icon }
 import widgets/dialog
+import widgets/tabs
 import widgets/toasts
 import widgets/tooltips
 import ./cleanup
+import ./navigation { Screen }
+import ./views/files { AllFiles }
+import ./views/inspector { Inspector }
 import ./views/queue { Queue }
 
 view Page() {
   <div class="app">
     <header class="top-bar">
       <h1><Icon name={icons.package_x}/>"Delete This Unused Asset"</h1>
+      <tabs.Tabs
+        id="screens"
+        aria-label="Screens"
+        items={Screen.all}
+        selected={navigation.screen}
+        on.select={navigation.show(value)}
+      >
+        view label(screen) { {screen.title} }
+      </tabs.Tabs>
       <History/>
     </header>
-    <main><Queue/></main>
+    <main>
+      <tabs.Panel id="screens">
+        match navigation.screen {
+          :queue => <Queue/>
+          :files => <AllFiles/>
+        }
+      </tabs.Panel>
+    </main>
+    if navigation.inspected is some(file) { <Inspector file={file}/> }
     <dialog.ConfirmDialog/>
     <toasts.ToastList/>
     <tooltips.Tooltips/>

@@ -48,10 +48,19 @@ pub fn delete(files: [Size]) {
   decide(next)
 }
 
+// What the file refers to comes off the removal list with it.
+pub fn undecide(file: Size) {
+  var next = copy @decisions
+  _ = next.kept.swap_remove(@project.path(file))
+  _ = next.deleted.swap_remove(@project.path(file))
+  decide(next)
+}
+
 // The open cluster stays open if it's still in the queue, even if it has moved.
 fn decide(take next: Decisions) {
   lead = @open_cluster?.lead
   next.drop_refused(@project)
+  if next == @decisions { return }
   @history.record(snapshot())
   @decisions = next
   if lead is some(file) and @review.places[file] is some(moved_to) { @chosen_place = moved_to }

@@ -13,6 +13,19 @@ pub fn keep(file: Size) {
   toasts.show("Kept {name_of(file)}, and all that it uses.")
 }
 
+pub fn stop_keeping(file: Size) {
+  cleanup.undecide(file)
+  toasts.show("Stopped keeping {name_of(file)}.")
+}
+
+pub fn put_back(file: Size) {
+  listed_before = cleanup.review.removals.size
+  cleanup.undecide(file)
+  toasts.show(
+    "Took {words.files(listed_before - cleanup.review.removals.size)} off the removal list."
+  )
+}
+
 pub action delete(files: List<Size>) {
   skip if running
 

@@ -5,6 +5,7 @@ import ../rules/clusters { Cluster }
 import ../rules/paths
 import ../verdicts
 import ../words
+import ./files { ClusterFiles }
 import ./map { ClusterMap }
 
 pub view ClusterDetail(cluster: Cluster) {
@@ -22,6 +23,7 @@ pub view ClusterDetail(cluster: Cluster) {
     <Choices cluster={cluster}/>
     <Warning cluster={cluster}/>
     <ClusterMap cluster={cluster}/>
+    <ClusterFiles key={cluster.lead} files={cluster.files}/>
   </article>
 }
 

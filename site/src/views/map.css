@@ -22,6 +22,8 @@ marker path { fill: var(--in-game) }
 .arrow { fill: none; stroke: var(--in-game); stroke-width: 1.4 }
 .outside { stroke-dasharray: 4 4 }
 
+.file { cursor: pointer }
+.file:hover .frame { stroke-width: 2.5 }
 .frame { fill: var(--card); stroke: var(--tone); stroke-width: 1.3 }
 .share { clip-path: inset(0 -7px 0 0 round 7px 0 0 7px); fill: var(--tone); opacity: 0.2 }
 .name { fill: var(--foreground); font: 600 12px var(--font-mono) }

@@ -3,6 +3,7 @@ import unicode
 import extra/zoomable { Zoomable }
 import ../cleanup
 import ../diagram { Arrow, Node, box_height, box_width }
+import ../navigation
 import ../rules/clusters { Cluster }
 import ../rules/paths
 import ../words
@@ -61,6 +62,7 @@ view FileBox(node: Node, cluster_bytes: Int) {
     class.outside={not node.is_member}
     class.doubtful={node.is_member and cleanup.is_doubtful(node.file)}
     transform="translate({node.x} {node.y})"
+    on.click={navigation.inspect(node.file)}
   >
     <rect class="frame" width={box_width} height={box_height} rx="7"/>
     if node.is_member {

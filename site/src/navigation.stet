@@ -1,0 +1,31 @@
+// Which screen is showing, and which file's details are open over it.
+import ./cleanup
+
+pub table Screen | title: Str {
+  queue          | "Queue"
+  files          | "All files"
+}
+
+pub var screen = Screen.queue
+
+// This is a path, since a file's position changes when the project does.
+var inspected_path: Text? = none
+
+pub live inspected: Size? = if @inspected_path is some(path) {
+  cleanup.project.assets.find_where(asset => asset.path == path)
+} else {
+  none
+}
+
+pub fn show(wanted: Screen) { @screen = wanted }
+
+pub fn inspect(file: Size) { @inspected_path = cleanup.project.path(file) }
+
+pub fn stop_inspecting() { @inspected_path = none }
+
+pub fn show_cluster(place: Int) {
+  cleanup.open(place)
+  stop_inspecting()
+  show(:queue)
+  if cleanup.open_cluster is some(cluster) { Window.reveal_row("queue", "{cluster.lead}") }
+}

@@ -1,0 +1,126 @@
+// One file's details: why it stands as it does, and what it's tied to.
+import icons { Icon }
+import widgets/dialog
+import ../cleanup
+import ../navigation
+import ../rules/paths
+import ../rules/reasons
+import ../verdicts
+import ../words
+import ./files { DoubtMark, FileLink, StandingMark }
+
+// A common texture may have thousands of users, so a list starts with just this many.
+const first_listed = 12
+
+pub view Inspector(file: Size) {
+  asset = cleanup.project.assets[file]
+
+  <dialog.Sheet
+    side={:right}
+    class="inspector"
+    aria-label="File details"
+    on.close={navigation.stop_inspecting()}
+  >
+    <div class="stack details" tabindex="-1">
+      <header>
+        <hgroup>
+          <p class="path">{paths.folder(asset.path)}</p><h2>{paths.name(asset.path)}</h2>
+        </hgroup>
+        <button class="ghost icon" aria-label="Close" on.click={navigation.stop_inspecting()}>
+          <Icon name={icons.x}/>
+        </button>
+      </header>
+      <p class="row">
+        <strong>{words.size(asset.bytes)}</strong>
+        <StandingMark file={file}/>
+        <DoubtMark file={file}/>
+      </p>
+      if cleanup.is_doubtful(file) { <DoubtNote file={file}/> }
+      <Reason file={file}/>
+      <FileList key={("users", file)} title="Used by" listed={cleanup.project.links.sources[file]}/>
+      <FileList key={("used", file)} title="Uses" listed={cleanup.project.links.targets[file]}/>
+    </div>
+  </dialog.Sheet>
+}
+
+view DoubtNote(file: Size) {
+  <aside class="doubt-note">
+    <Icon name={icons.triangle_alert}/>
+    <strong>"A script might load this file."</strong>
+    <ul>
+      for at in cleanup.project.matches[file] {
+        pattern = cleanup.project.patterns[at]
+        <li>
+          "It matches "
+          <code>{pattern.written}</code> if pattern.note != "" { " in {pattern.note}" }
+        </li>
+      }
+      if cleanup.doubts[file] == :needed { <li>"A file that matches a pattern leads to it"</li> }
+    </ul>
+  </aside>
+}
+
+view Reason(file: Size) {
+  match cleanup.review.fates[file] {
+    :in_game | :kept => <Protection file={file}/>
+    :leftover => <Holders file={file}/>
+    :deleted => <button on.click={verdicts.put_back(file)}>"Take off the removal list"</button>
+  }
+}
+
+view Protection(file: Size) {
+  chain = reasons.protecting_chain(file, cleanup.project, cleanup.decisions)
+  start = chain.first() else return
+  ships = cleanup.project.assets[start].is_shipped
+
+  if chain.size == 1 {
+    <p>
+      if ships { "This file ships with the game." } else { "You chose to keep this file." }
+    </p>
+  } else {
+    <FileList key={file} title="It stays because of this chain" listed={chain} is_chain/>
+  }
+
+  if not ships {
+    <button on.click={verdicts.stop_keeping(start)}>
+      "Stop keeping {paths.name(cleanup.project.path(start))}"
+    </button>
+  }
+}
+
+view Holders(file: Size) {
+  leads = reasons.holding_leads(file, cleanup.project, cleanup.review)
+
+  if leads.size > 1 {
+    <p>"{leads.size} clusters hold this file. It joins the queue when just one of them is left."</p>
+    <FileList key={file} title="Held by" listed={leads}/>
+  }
+
+  <div class="row">
+    <button on.click={verdicts.keep(file)}>
+      <Icon name={icons.shield_check}/>"Keep this file"
+    </button>
+    if cleanup.review.places[file] is some(place) {
+      <button on.click={navigation.show_cluster(place)}>"Go to its cluster"</button>
+    }
+  </div>
+}
+
+view FileList(title: Str, listed: List<Size>, is_chain: Bool = false) {
+  var shown_count: Size = first_listed
+
+  <section aria-label={title}>
+    <h3 class="caption">{title}</h3>
+    if listed.is_empty() { <p class="muted">"No file in the list."</p> }
+    <ul class="related" class.chain={is_chain}>
+      for file in listed[..min(@shown_count, listed.size)] {
+        <li><FileLink file={file}/><DoubtMark file={file}/><StandingMark file={file}/></li>
+      }
+    </ul>
+    if listed.size > @shown_count {
+      <button class="link" on.click={@shown_count *= 4}>
+        "Show more of the {listed.size.with_commas()}"
+      </button>
+    }
+  </section>
+}

@@ -1,0 +1,56 @@
+import test_tabs { BrowserTab, css, open_tab }
+import ../screen { open_name, queue }
+
+with test_tabs
+
+fn inspect(tab: BrowserTab, name: Str) {
+  tab.click("All files")
+  tab.type(css("input[type=search]"), name)
+  test_tabs.wait(1s)
+  tab.click(css("td .file-link"))
+}
+
+fn listed(tab: BrowserTab, title: Str) -> List<Text> {
+  tab.texts(css("section[aria-label='{title}'] .file-link"))
+}
+
+test "a file in the game shows the chain that holds it, and can't be decided on" {
+  tab = open_tab("/")
+  inspect(tab, "docks.mesh")
+  expect listed(tab, "It stays because of this chain")
+    == ["game/boot.scene", "levels/harbor/harbor.scene", "art/harbor/docks.mesh"]
+  expect listed(tab, "Used by") == ["levels/harbor/harbor.scene"]
+  expect listed(tab, "Uses") == ["art/harbor/docks.png"]
+  expect not tab.is_visible("Keep this file")
+}
+
+test "a match is marked doubtful even while it's in the game" {
+  tab = open_tab("/")
+  inspect(tab, "wren_happy")
+  expect tab.texts(css("dialog .row .badge")) == ["Doubtful"]
+  expect tab.texts(css(".chain li:last-child .badge")) == ["Doubtful"]
+  expect tab.is_visible(`It matches portraits/{speaker}_{mood} in dialogue.lua:118`)
+}
+
+test "a shared file on the map names the clusters that hold it" {
+  tab = open_tab("/")
+  tab.click(css(".file.is-shared"))
+  expect listed(tab, "Held by")
+    == ["levels/sunken_abbey/abbey.scene", "levels/frost_pass/frost_pass.scene"]
+}
+
+test "keeping one file takes it and what it uses out of its cluster" {
+  tab = open_tab("/")
+  inspect(tab, "glacier.mesh")
+  tab.click("Go to its cluster")
+  tab.click("art/frost/glacier.mesh")
+  tab.click("Keep this file")
+  tab.click("Close")
+  expect queue(tab)[4] == "frost_pass.scene 101 MB" and open_name(tab) == "frost_pass.scene"
+  expect tab.texts(css("td:last-child")) == ["58 MB", "33 MB", "6 MB", "2 MB", "2 MB"]
+
+  inspect(tab, "glacier.png")
+  tab.click("Stop keeping glacier.mesh")
+  tab.click("Go to its cluster")
+  expect queue(tab)[1] == "frost_pass.scene 301 MB"
+}
