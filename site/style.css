@@ -96,3 +96,12 @@ html, body { background: var(--desk) }
 
 .swatch { display: inline-flex; gap: 0.4rem; align-items: center; white-space: nowrap }
 .swatch::before { content: ""; width: 0.6rem; height: 0.6rem; border-radius: 3px; background: var(--tone) }
+
+.halves {
+  display: grid;
+  grid-template-columns: repeat(auto-fit, minmax(min(30rem, 100%), 1fr));
+  gap: 1.25rem;
+  align-items: start;
+}
+
+.export { --code-max-height: 32rem }

@@ -8,6 +8,8 @@ import ./navigation { Screen }
 import ./views/files { AllFiles }
 import ./views/inspector { Inspector }
 import ./views/queue { Queue }
+import ./views/removals { Removals }
+import ./views/space { Space }
 
 view Page() {
   <div class="app">
@@ -25,9 +27,11 @@ view Page() {
       <History/>
     </header>
     <main>
+      <Space/>
       <tabs.Panel id="screens">
         match navigation.screen {
           :queue => <Queue/>
+          :removals => <Removals/>
           :files => <AllFiles/>
         }
       </tabs.Panel>

@@ -3,6 +3,7 @@ import ./cleanup
 
 pub table Screen | title: Str {
   queue          | "Queue"
+  removals       | "Removal list"
   files          | "All files"
 }
 

@@ -11,3 +11,6 @@ pub fn queue(tab: BrowserTab) -> List<Text> {
 pub fn open_name(tab: BrowserTab) -> Text { tab.texts(css("article h2")).join("") }
 
 pub fn open_cluster(tab: BrowserTab, name: Str) { tab.click(css(".entry-name", text: name)) }
+
+// The figures for the whole project, and then for in the game, kept, shared, queued and to remove.
+pub fn totals(tab: BrowserTab) -> Text { tab.texts(css("[aria-label=Space] dd")).join(", ") }

@@ -17,7 +17,11 @@ pub view ClusterMap(cluster: Cluster) {
 
   <figure>
     <Zoomable key={cluster.lead} label="Map of the cluster">
-      <svg viewBox="0 0 {@shown.width} {@shown.height}" aria-hidden="true">
+      <svg
+        viewBox="0 0 {@shown.width} {@shown.height}"
+        role="group"
+        aria-label="Files and references"
+      >
         <marker
           id="arrowhead"
           viewBox="0 0 8 8"
@@ -62,7 +66,11 @@ view FileBox(node: Node, cluster_bytes: Int) {
     class.outside={not node.is_member}
     class.doubtful={node.is_member and cleanup.is_doubtful(node.file)}
     transform="translate({node.x} {node.y})"
+    role="button"
+    tabindex="0"
     on.click={navigation.inspect(node.file)}
+    on.keydown.enter.prevent={navigation.inspect(node.file)}
+    on.keydown.space.prevent={navigation.inspect(node.file)}
   >
     <rect class="frame" width={box_width} height={box_height} rx="7"/>
     if node.is_member {

@@ -1,6 +1,7 @@
 // The list of clusters, beside the one that's open.
 import icons { Icon }
 import ../cleanup
+import ../navigation
 import ../rules/clusters { Cluster }
 import ../rules/paths
 import ../words
@@ -57,6 +58,7 @@ view Finished() {
       <p>"Every file is in the game or kept, so there's nothing to remove."</p>
     } else {
       <p>"Removing {words.files(@removals)} will free {words.size(cleanup.review.freed)}."</p>
+      <button class="primary" on.click={navigation.show(:removals)}>"See the removal list"</button>
     }
   </section>
 }

@@ -1,0 +1,37 @@
+import ./input/reading
+import ./input/sources { Sources }
+import ./rules/decisions { Decisions }
+
+fn written(format: Format) -> Text {
+  pasted = Sources {
+    files: "main 1\n-it's $(x).png 2\nb 4\na 1000",
+    references: "a -> b, -it's $(x).png\nb -> a",
+    shipped: "main",
+    patterns: "*.png",
+  }
+
+  project = reading.read(pasted).project
+  decisions = Decisions { deleted: Set.of(project.assets.map(asset => asset.path)) }
+  write(format, project, Review(project, decisions), doubts.find(project))
+}
+
+test "a script removes a circle in one command, marks doubts and quotes odd names" {
+  expect written(:shell) == """
+    #!/bin/sh
+    set -e
+    # Removing 3 files frees 1,006 bytes.
+    # Go from the top, and nothing is removed before the files that refer to it.
+
+    # These 2 files are a circle, and go together.
+    rm -- a b
+    # Doubtful: -it's $(x).png
+    rm -- '-it'\\''s $(x).png'
+
+    """
+}
+
+test "every format has the same files in the same order" {
+  expect written(:list).lines().filter(line => line != "" and not line.starts_with("# "))
+    == ["a", "b", "-it's $(x).png"]
+  expect written(:git) == written(:shell).replace("rm --", "git --literal-pathspecs rm --")
+}

@@ -1,0 +1,116 @@
+// The removal list, and the text of it to copy or download.
+import browser
+import fields
+import icons { Icon }
+import extra/code_view
+import extra/data_table { actions_column, column }
+import ../cleanup
+import ../navigation
+import ../rules/paths
+import ../scripts { Format }
+import ../verdicts
+import ../words
+import ./files { DoubtMark, FileLink }
+
+data Removal { step: Int, file: Size, path: Text, bytes: Size }
+Removal is fields.Fields
+
+pub view Removals() {
+  if cleanup.review.removals.is_empty() {
+    <section class="panel finale">
+      <Icon name={icons.list_ordered}/>
+      <h2>"Nothing to remove yet"</h2>
+      <p>"The clusters that you delete are listed here, in an order that breaks no reference."</p>
+      <button class="primary" on.click={navigation.show(:queue)}>"Go to the queue"</button>
+    </section>
+  } else {
+    <div class="halves"><Steps/><Export/></div>
+  }
+}
+
+fn numbered_removals() -> List<Removal> {
+  var rows = List<Removal>()
+  for at, step in cleanup.review.steps(cleanup.project) {
+    for file in step {
+      asset = cleanup.project.assets[file]
+      rows.push(Removal { step: at + 1, file, path: asset.path, bytes: asset.bytes })
+    }
+  }
+
+  rows
+}
+
+// The order is the point of this table, so it can't be sorted.
+view Steps() {
+  live rows = numbered_removals()
+  live columns = [
+    column("step", "Step", sortable: false, width: 56),
+    column("path", "File", sortable: false, cell_class: "wrap"),
+    column("bytes", "Size", sortable: false, width: 96),
+    actions_column("Put back"),
+  ]
+  live table = data_table.table(@rows, row => row.path, @columns)
+
+  <section class="panel stack">
+    <hgroup>
+      <h2>"Removing {words.files(@rows.size)} frees {words.size(cleanup.review.freed)}"</h2>
+      <p>"Each file goes before the files that it uses, so you can stop after any step."</p>
+    </hgroup>
+    <data_table.Table table={@table} label="Files to remove" cell={RemovalCell}/>
+    if @table.page_count > 1 { <data_table.Footer table={@table}/> }
+  </section>
+}
+
+view RemovalCell(row: Removal, field: Text) {
+  match field {
+    "step" => "{row.step}"
+    "bytes" => "{words.size(row.bytes)}"
+    "path" => <span class="row">
+      <FileLink file={row.file}/>
+      if cleanup.project.is_in_circle(row.file) { <span class="badge">"Circle"</span> }
+      <DoubtMark file={row.file}/>
+    </span>
+    else => <button
+      class="ghost icon small"
+      aria-label="Put back {paths.name(row.path)}"
+      data-tip="Put back, with all that it uses"
+      on.click={if event.click_count < 2 { verdicts.put_back(row.file) }}
+    >
+      <Icon name={icons.archive_restore}/>
+    </button>
+  }
+}
+
+view Export() {
+  var format = Format.list
+  live text = scripts.write(@format, cleanup.project, cleanup.review, cleanup.doubts)
+  live doubtful = cleanup.review.removals.count(file => cleanup.is_doubtful(file))
+
+  <section class="panel stack export">
+    <hgroup>
+      <h2>"Take it with you"</h2>
+      <p>"This page never touches your files. Run a script from the top of your project."</p>
+    </hgroup>
+    if @doubtful > 0 {
+      <aside class="doubt-note">
+        <Icon name={icons.triangle_alert}/>
+        <strong>
+          "A script might load {words.files(@doubtful)} on this list by a constructed name."
+        </strong>
+      </aside>
+    }
+    <div class="row">
+      <div class="segmented" role="group" aria-label="Format">
+        for choice in Format.all {
+          <button aria-pressed={choice == @format} on.click={@format = choice}>
+            {choice.title}
+          </button>
+        }
+      </div>
+      <button class="primary end" on.click={Files.download(File([@text], @format.file_name))}>
+        <Icon name={icons.download}/>"Download"
+      </button>
+    </div>
+    <code_view.Code text={@text} title={@format.file_name} line_numbers={false}/>
+  </section>
+}
