@@ -105,3 +105,9 @@ html, body { background: var(--desk) }
 }
 
 .export { --code-max-height: 32rem }
+
+.notice {
+  padding: 0.5rem 0.9rem;
+  border-radius: var(--radius);
+  background: color-mix(in srgb, var(--queued) 11%, transparent);
+}

@@ -5,8 +5,10 @@ import widgets/toasts
 import widgets/tooltips
 import ./cleanup
 import ./navigation { Screen }
+import ./views/editor { Editor }
 import ./views/files { AllFiles }
 import ./views/inspector { Inspector }
+import ./views/notices { Notices }
 import ./views/queue { Queue }
 import ./views/removals { Removals }
 import ./views/space { Space }
@@ -27,20 +29,33 @@ view Page() {
       <History/>
     </header>
     <main>
-      <Space/>
-      <tabs.Panel id="screens">
-        match navigation.screen {
-          :queue => <Queue/>
-          :removals => <Removals/>
-          :files => <AllFiles/>
-        }
-      </tabs.Panel>
+      if cleanup.is_loading {
+        <p class="muted">"Opening your project…"</p>
+      } else {
+        <CurrentScreen/>
+      }
     </main>
     if navigation.inspected is some(file) { <Inspector file={file}/> }
     <dialog.ConfirmDialog/>
     <toasts.ToastList/>
     <tooltips.Tooltips/>
   </div>
+}
+
+view CurrentScreen() {
+  if navigation.screen != :project {
+    <Notices/>
+    <Space/>
+  }
+
+  <tabs.Panel id="screens">
+    match navigation.screen {
+      :queue => <Queue/>
+      :removals => <Removals/>
+      :files => <AllFiles/>
+      :project => <Editor/>
+    }
+  </tabs.Panel>
 }
 
 view History() {

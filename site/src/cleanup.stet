@@ -1,6 +1,8 @@
 // The page's state: the project, what's been decided about it, and which cluster is open.
+import storage
 import extra/undo
 import ./input/reading
+import ./input/sources { Sources }
 import ./rules/decisions { Decisions }
 import ./rules/doubts as doubting
 import ./rules/review { Review }
@@ -12,13 +14,22 @@ const undo_steps = 200
 // Undo also goes back to the cluster that was open.
 type Snapshot { decisions: Decisions, place: Size }
 
-pub live sources = sample.lanternfall
-pub var decisions = Decisions {}
+// A real project's lists are too large for a slot, so each of these is a collection of one record.
+const record = "current"
+live saved_sources = storage.records<Sources>("sources", on.outside_change: @history.clear())
+live saved_decisions = storage.records<Decisions>("decisions", on.outside_change: @history.clear())
+
 var chosen_place: Size = 0
 var history = undo.History<Snapshot>.new(max_steps: undo_steps)
 
+pub live is_loading = @saved_sources.is_loading or @saved_decisions.is_loading
+pub live is_sample = not @saved_sources.all.has(record)
+pub live sources = @saved_sources.all.get(record) else sample.lanternfall
+pub live decisions = @saved_decisions.all.get(record) else Decisions {}
+
 live parsed = reading.read(@sources)
 pub live project = @parsed.project
+pub live problems = @parsed.problems
 pub live doubts = doubting.find(@project)
 pub live review = Review(@project, @decisions)
 
@@ -26,6 +37,26 @@ pub live place: Size = min(@chosen_place, max(@review.queue.size - 1, 0))
 pub live open_cluster = @review.queue.get(@place)
 pub live can_undo = @history.can_undo()
 pub live can_redo = @history.can_redo()
+
+// Decisions carry over, except from the sample. It returns how many files had to come off the
+// removal list.
+pub fn use_sources(pasted: Sources) -> Size {
+  if pasted == @sources { return 0 }
+
+  var carried = if @is_sample { Decisions {} } else { copy @decisions }
+  @saved_sources.set(record, pasted)
+  rescued = carried.drop_refused(@project)
+  @saved_decisions.set(record, carried)
+  @history.clear()
+  rescued
+}
+
+pub fn return_to_sample() {
+  @saved_sources.remove(record)
+  @saved_decisions.remove(record)
+  @history.clear()
+  @chosen_place = 0
+}
 
 pub fn open(wanted: Int) {
   if 0 <= wanted < @review.queue.size { @chosen_place = wanted }
@@ -62,7 +93,7 @@ fn decide(take next: Decisions) {
   next.drop_refused(@project)
   if next == @decisions { return }
   @history.record(snapshot())
-  @decisions = next
+  @saved_decisions.set(record, next)
   if lead is some(file) and @review.places[file] is some(moved_to) { @chosen_place = moved_to }
 }
 
@@ -79,6 +110,6 @@ pub fn step_forward() {
 fn snapshot() -> Snapshot { Snapshot { decisions: @decisions, place: @place } }
 
 fn return_to(wanted: Snapshot) {
-  @decisions = wanted.decisions
+  @saved_decisions.set(record, wanted.decisions)
   @chosen_place = wanted.place
 }

@@ -5,6 +5,7 @@ pub table Screen | title: Str {
   queue          | "Queue"
   removals       | "Removal list"
   files          | "All files"
+  project        | "Project"
 }
 
 pub var screen = Screen.queue

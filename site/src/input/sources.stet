@@ -12,6 +12,15 @@ pub data Sources {
 
 pub Sources is Json
 
+pub fn Sources.text(self, part: Part) -> edit Text {
+  match part {
+    :files => @files
+    :references => @references
+    :shipped => @shipped
+    :patterns => @patterns
+  }
+}
+
 // An error stops the project from being used, since it could put a file that's in use in the queue.
 pub type Severity = error | warning
 

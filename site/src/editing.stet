@@ -1,0 +1,84 @@
+// The lists as they're being edited. They outlast a visit to another screen, and the queue isn't
+// built from them until they've been checked.
+import widgets/dialog
+import widgets/toasts
+import ./cleanup
+import ./input/reading
+import ./input/sources { Part, Problem, Sources }
+import ./navigation
+import ./words
+
+pub var draft = Sources {}
+
+// What the draft was before it was edited.
+var original = Sources {}
+
+// This is none unless the last check refused the draft.
+var refusal: List<Problem>? = none
+
+pub live is_changed = @draft != @original
+pub live is_refused = @refusal is not none
+pub live problems = @refusal else cleanup.problems
+
+task follow_the_project {
+  restart on cleanup.sources
+
+  if not @is_changed { @draft = cleanup.sources }
+  @original = cleanup.sources
+}
+
+pub fn write(part: Part, text: Str) { @draft.text(part) = text }
+
+pub fn discard() {
+  @draft = cleanup.sources
+  @refusal = none
+}
+
+// Clears the sample out of the fields, unless something has been typed there.
+pub fn start_own_project() {
+  if not @is_changed { @draft = Sources {} }
+  navigation.show(:project)
+}
+
+pub action load(part: Part, file: File) {
+  queue if running
+
+  if await Files.read_text(file) is some(text) {
+    write(part, text)
+  } else {
+    toasts.show("{Files.name(file)} couldn't be read as UTF-8 text.", kind: :error)
+  }
+}
+
+pub fn build_queue() {
+  checked = reading.read(@draft)
+  if checked.has_errors() {
+    @refusal = checked.problems
+    return
+  }
+
+  @refusal = none
+  rescued = cleanup.use_sources(@draft)
+  navigation.show_cluster(0)
+  if rescued > 0 {
+    toasts.show(
+      "The new lists need {words.files(rescued)} that you'd deleted, so the removal list is shorter.",
+      kind: :warning,
+      duration: 0s,
+    )
+  }
+}
+
+pub action forget_project() {
+  skip if running
+
+  is_sure = await dialog.confirm(
+    "Forget this project?",
+    detail: "Its lists and all your decisions will be erased from this browser.",
+    accept: "Forget it",
+    is_destructive: true,
+  )
+  if not is_sure { return }
+  cleanup.return_to_sample()
+  discard()
+}

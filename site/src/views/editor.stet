@@ -1,0 +1,125 @@
+// The four lists that describe a project.
+import icons { Icon }
+import uploads
+import extra/code_view { CodeField }
+import ../cleanup
+import ../editing
+import ../input/sources { Part, Problem }
+import ../words
+
+// One mistake may be repeated on thousands of lines, so a list of problems starts with this many.
+const first_problems = 5
+
+table title(part: Part) -> Str {
+  :files      => "Files"
+  :references => "References"
+  :shipped    => "Shipped files"
+  :patterns   => "Loading patterns"
+}
+
+table hint(part: Part) -> Str {
+  :files      => "A path and a size on each line, either way round. The output of du -ab works."
+  :references => "A file, an arrow, and the files that it uses. A tab or a comma can be the arrow."
+  :shipped    => "Where the game starts: files, folders or wildcards. All that they lead to is safe."
+  :patterns   => "The names that scripts build. Paste a format string, a wildcard or the expression."
+}
+
+table example(part: Part) -> Str {
+  :files      => "levels/harbor.scene 38 MB\nart/rock.png,2400000"
+  :references => "levels/harbor.scene -> art/rock.png, art/sea.mat"
+  :shipped    => "game/boot.scene\nlevels/chapter_*.scene"
+  :patterns   => "sfx/step_\{surface}_%02d.wav  # footsteps.lua:41\n\"icons/\" + item.name"
+}
+
+pub view Editor() {
+  <div class="stack">
+    <header class="row">
+      <hgroup>
+        <h2>"Describe your project"</h2>
+        <p>"It stays in this browser. When you paste in newer lists, your decisions carry over."</p>
+      </hgroup>
+      <div class="row end">
+        if not cleanup.is_sample {
+          <button class="ghost" on.click={editing.forget_project()}>"Forget this project"</button>
+        }
+        <button class="ghost" disabled={not editing.is_changed} on.click={editing.discard()}>
+          "Discard changes"
+        </button>
+        <button class="primary" on.click={editing.build_queue()}>"Build the queue"</button>
+      </div>
+    </header>
+    if editing.is_refused {
+      <p class="alert danger" role="alert">
+        "The queue wasn't built. Mend the errors below, and try again."
+      </p>
+    }
+    <div class="halves lists">
+      for part in Part.all { <PartField part={part}/> }
+    </div>
+  </div>
+}
+
+view PartField(part: Part) {
+  var text = copy editing.draft.text(part)
+
+  // The field needs a var of its own, which has to follow a file that's opened or a discard.
+  task follow_the_draft {
+    restart on editing.draft
+
+    @text = editing.draft.text(part)
+  }
+
+  <section class="panel stack list-{part.name}">
+    <header>
+      <hgroup><h3>{title(part)}</h3><p>{hint(part)}</p></hgroup>
+      <uploads.FileButton
+        class="small"
+        aria-label="Open a list of {title(part).lower_ascii()}"
+        multiple={false}
+        on.files={for file in value { editing.load(part, file) }}
+      >
+        <Icon name={icons.folder_open}/>"Open"
+      </uploads.FileButton>
+    </header>
+    <CodeField
+      aria-label={title(part)}
+      placeholder={example(part)}
+      value={edit @text}
+      on.input={editing.write(part, value)}
+    />
+    <Problems found={editing.problems.filter(problem => problem.part == part)}/>
+    if part == :patterns and not editing.is_changed { <PatternReadings/> }
+  </section>
+}
+
+view Problems(found: List<Problem>) {
+  var shown_count: Size = first_problems
+  live errors_first = found.sorted_by(problem => problem.severity != :error)
+
+  if found.is_empty() { return }
+  <ul class="problems">
+    for at, problem in @errors_first[..min(@shown_count, found.size)] key at {
+      <li class={if problem.severity == :error { "danger" } else { "warning" }}>
+        <strong>
+          if problem.severity == :error { "Error" } else { "Warning" }
+          if problem.line is some(line) { " on line {line}" }
+        </strong>
+        ": {problem.message}"
+      </li>
+    }
+  </ul>
+  if found.size > @shown_count {
+    <button class="link" on.click={@shown_count *= 4}>
+      "Show more of the {found.size.with_commas()}"
+    </button>
+  }
+}
+
+view PatternReadings() {
+  <ul class="readings muted">
+    for at, pattern in cleanup.project.patterns key at {
+      count = cleanup.project.matches.count(found => found.has(at))
+      <li><code>{pattern.shape}</code> " matches {words.files(count)}"</li>
+    }
+  </ul>
+}

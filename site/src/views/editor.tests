@@ -1,0 +1,118 @@
+import test_tabs { BrowserTab, becomes_true, css, open_tab }
+import ../screen { queue, totals }
+
+with test_tabs
+
+fn with_own_project() -> BrowserTab {
+  tab = open_tab("/")
+  tab.click("Paste in your own project")
+  tab.type("Files", "main.scene 1\nold.scene 20\nold.png 300\nicon_a.png 40")
+  tab.type("References", "old.scene -> old.png")
+  tab.type("Shipped files", "main.scene")
+  tab.click("Build the queue")
+  tab
+}
+
+fn change(tab: BrowserTab, list: Str, text: Str) {
+  tab.click("Project")
+  tab.type(list, text)
+  tab.click("Build the queue")
+}
+
+test "a pasted project and its decisions outlast a reload" {
+  tab = with_own_project()
+  expect queue(tab) == ["old.scene 320 B", "icon_a.png 40 B"]
+  tab.click("Delete cluster")
+  tab.reload()
+  expect totals(tab)
+    == "361 B 4 files, 1 B 1 file, 0 B 0 files, 0 B 0 files, 40 B 1 file, 320 B 2 files"
+  tab.click("Project")
+  expect tab.value("References") == "old.scene -> old.png"
+}
+
+test "lists with errors are refused, and stay in their fields until they're discarded" {
+  tab = with_own_project()
+  change(tab, "Shipped files", "mian.scene")
+  expect tab.texts(css(".problems li"))
+    == ["Error on line 1: Nothing in the file list matches mian.scene."]
+  tab.click("Queue")
+  expect queue(tab).size == 2
+  tab.click("Back to the lists")
+  expect tab.value("Shipped files") == "mian.scene"
+  tab.click("Discard changes")
+  expect tab.value("Shipped files") == "main.scene" and tab.count(css(".problems li")) == 0
+}
+
+test "a new reference takes a file off the removal list" {
+  tab = with_own_project()
+  tab.click("Delete cluster")
+  change(tab, "References", "old.scene -> old.png\nmain.scene -> old.png, lost.png")
+  expect tab.is_visible(
+    "The new lists need 1 file that you'd deleted, so the removal list is shorter."
+  )
+  tab.click("Removal list")
+  expect tab.texts(css("td .file-link")) == ["old.scene"]
+  tab.click("See the warnings")
+  expect tab.texts(css(".problems li")) == ["Warning on line 2: lost.png isn't in the file list."]
+}
+
+test "a new pattern marks a file that's already on the removal list" {
+  tab = with_own_project()
+  tab.click("Delete cluster")
+  change(tab, "Loading patterns", `name + ".png"`)
+  tab.click("Removal list")
+  expect tab.is_visible("A script might load 1 file on this list by a constructed name.")
+  tab.click("Project")
+  expect tab.texts(css(".readings li")) == ["*.png matches 2 files"]
+}
+
+test "a list can come from a file, if that's text" {
+  tab = with_own_project()
+  tab.click("Project")
+  tab.add_file("roots.txt", "text/plain", "*.scene".bytes)
+  tab.add_file("rock.png", "image/png", [0x89, 0xff])
+  tab.type(css(".list-shipped input[type=file]"), "roots.txt")
+  tab.type(css(".list-shipped input[type=file]"), "rock.png")
+  expect tab.is_visible("rock.png couldn't be read as UTF-8 text.")
+  tab.click("Build the queue")
+  expect queue(tab) == ["icon_a.png 40 B"]
+}
+
+test "a decision about the sample isn't applied to a project with the same paths" {
+  tab = open_tab("/")
+  tab.click("Delete all but the doubtful (514 MB)")
+  change(tab, "Loading patterns", "")
+  expect queue(tab)[0] == "abbey.scene 519 MB"
+}
+
+test "forgetting a project needs a yes, and brings back the sample" {
+  tab = with_own_project()
+  tab.click("Project")
+  tab.click("Forget this project")
+  tab.click("Cancel")
+  expect tab.value("Shipped files") == "main.scene"
+  tab.click("Forget this project")
+  tab.click("Forget it")
+  expect tab.value("Shipped files") == "game/boot.scene\n" and tab.is_disabled("Discard changes")
+  tab.reload()
+  expect queue(tab).size == 8
+}
+
+test "two tabs share their decisions, and neither can undo the other's" {
+  first = with_own_project()
+  second = open_tab("/")
+  first.click("Delete cluster")
+  expect becomes_true(5s, () => queue(second) == ["icon_a.png 40 B"])
+  second.click("Keep cluster")
+  expect becomes_true(5s, () => first.is_visible("Removing 2 files will free 320 B."))
+  expect first.is_disabled("Undo")
+}
+
+test "a yes can't delete what another tab kept while the question was open" {
+  (first, second) = (open_tab("/"), open_tab("/"))
+  first.click("Delete cluster")
+  second.click("Keep cluster")
+  test_tabs.wait(1s)
+  first.click("Delete anyway")
+  expect totals(first).ends_with("606 MB 11 files, 0 B 0 files, 896 MB 21 files, 0 B 0 files")
+}
