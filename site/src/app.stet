@@ -4,9 +4,11 @@ import widgets/tabs
 import widgets/toasts
 import widgets/tooltips
 import ./cleanup
+import ./keys
 import ./navigation { Screen }
 import ./views/editor { Editor }
 import ./views/files { AllFiles }
+import ./views/help { Help }
 import ./views/inspector { Inspector }
 import ./views/notices { Notices }
 import ./views/queue { Queue }
@@ -14,7 +16,7 @@ import ./views/removals { Removals }
 import ./views/space { Space }
 
 view Page() {
-  <div class="app">
+  <div class="app" on.keydown={if not cleanup.is_loading { keys.press(event) }}>
     <header class="top-bar">
       <h1><Icon name={icons.package_x}/>"Delete This Unused Asset"</h1>
       <tabs.Tabs
@@ -26,7 +28,7 @@ view Page() {
       >
         view label(screen) { {screen.title} }
       </tabs.Tabs>
-      <History/>
+      <Tools/>
     </header>
     <main>
       if cleanup.is_loading {
@@ -36,6 +38,7 @@ view Page() {
       }
     </main>
     if navigation.inspected is some(file) { <Inspector file={file}/> }
+    if navigation.is_help_open { <Help on.close={navigation.set_help_open(false)}/> }
     <dialog.ConfirmDialog/>
     <toasts.ToastList/>
     <tooltips.Tooltips/>
@@ -58,7 +61,7 @@ view CurrentScreen() {
   </tabs.Panel>
 }
 
-view History() {
+view Tools() {
   <div class="tools">
     <button
       class="ghost icon"
@@ -77,6 +80,14 @@ view History() {
       on.click={cleanup.step_forward()}
     >
       <Icon name={icons.redo_2}/>
+    </button>
+    <button
+      class="ghost icon"
+      aria-label="Help"
+      data-tip="Help"
+      on.click={navigation.set_help_open(true)}
+    >
+      <Icon name={icons.circle_question_mark}/>
     </button>
   </div>
 }

@@ -67,6 +67,8 @@ pub fn is_doubtful(file: Size) -> Bool {
   @doubts[file] == :matched or (@doubts[file] == :needed and not @review.fates[file].is_protected())
 }
 
+pub fn without_doubtful(files: [Size]) -> List<Size> { files.filter(file => not is_doubtful(file)) }
+
 pub fn keep(file: Size) {
   var next = copy @decisions
   next.kept.add(@project.path(file))

@@ -9,6 +9,7 @@ pub table Screen | title: Str {
 }
 
 pub var screen = Screen.queue
+pub var is_help_open = false
 
 // This is a path, since a file's position changes when the project does.
 var inspected_path: Text? = none
@@ -20,6 +21,8 @@ pub live inspected: Size? = if @inspected_path is some(path) {
 }
 
 pub fn show(wanted: Screen) { @screen = wanted }
+
+pub fn set_help_open(is_open: Bool) { @is_help_open = is_open }
 
 pub fn inspect(file: Size) { @inspected_path = cleanup.project.path(file) }
 

@@ -17,7 +17,10 @@ h2 { font-size: 1.6rem }
 .delete { background: var(--deleted); color: var(--card) }
 .keep:hover, .delete:hover { filter: brightness(1.1) }
 
+kbd { border: 1px solid; background: none; box-shadow: none; color: inherit; font-size: 0.7rem; opacity: 0.75 }
+
 @media (max-width: 40rem) {
+  kbd { display: none }
   header { flex-direction: column }
   .gain { text-align: start }
   button { flex-grow: 1 }

@@ -42,18 +42,19 @@ fn story(cluster: Cluster) -> Text {
 
 // The next cluster takes this one's place at once, so a double click's second half is ignored.
 view Choices(cluster: Cluster) {
-  live certain = cluster.files.filter(file => not cleanup.is_doubtful(file))
+  live certain = cleanup.without_doubtful(cluster.files)
 
   <div class="row">
     <button class="keep" on.click={if event.click_count < 2 { verdicts.keep(cluster.lead) }}>
-      <Icon name={icons.shield_check}/>"Keep cluster"
+      <Icon name={icons.shield_check}/>"Keep cluster" <kbd aria-hidden="true">"K"</kbd>
     </button>
     <button class="delete" on.click={if event.click_count < 2 { verdicts.delete(cluster.files) }}>
-      <Icon name={icons.trash_2}/>"Delete cluster"
+      <Icon name={icons.trash_2}/>"Delete cluster" <kbd aria-hidden="true">"D"</kbd>
     </button>
     if 0 < @certain.size < cluster.files.size {
       <button on.click={if event.click_count < 2 { verdicts.delete(@certain) }}>
         "Delete all but the doubtful ({words.size(cleanup.project.bytes(@certain))})"
+        <kbd aria-hidden="true">"S"</kbd>
       </button>
     }
   </div>

@@ -1,0 +1,33 @@
+import test_tabs { open_tab }
+import ./screen { open_name, queue, totals }
+
+with test_tabs
+
+test "the queue can be worked from the keyboard" {
+  tab = open_tab("/")
+  for key in ["p", "n", "n", "d", "p", "s", "p", "k"] { tab.press(key) }
+  expect totals(tab).ends_with("606 MB 11 files, 0 B 0 files, 344 MB 13 files, 552 MB 8 files")
+  tab.press("ctrl+z")
+  expect open_name(tab) == "abbey.scene"
+  tab.press("ctrl+shift+z")
+  expect open_name(tab) == "kraken.prefab"
+}
+
+test "a key that's held down decides one cluster" {
+  tab = open_tab("/")
+  tab.key_down("k")
+  tab.key_repeat("k")
+  tab.key_up("k")
+  expect queue(tab).size == 7
+}
+
+test "no cluster is decided from behind a dialog, or from another screen" {
+  tab = open_tab("/")
+  tab.press("?")
+  expect tab.is_visible("Keep the cluster")
+  tab.press("k")
+  tab.click("Close")
+  tab.click("All files")
+  tab.press("k")
+  expect tab.is_disabled("Undo")
+}
