@@ -52,7 +52,13 @@ html, body { background: var(--desk) }
 [role="tabpanel"] { margin: 0; padding: 0 }
 .tools { display: flex; margin-inline-start: auto }
 
+@media (max-width: 48rem) {
+  .top-bar { column-gap: 0; padding-bottom: 0 }
+  .top-bar [role="tablist"] { order: 1; width: 100% }
+}
+
 .panel {
+  --background: var(--card);
   min-width: 0;
   padding: clamp(0.9rem, 2vw, 1.5rem);
   border: 1px solid var(--border);
@@ -88,8 +94,6 @@ html, body { background: var(--desk) }
 .doubt-note ul { grid-column: 2; margin: 0; padding: 0; list-style: none }
 .doubt-note code { padding: 0; background: none; color: var(--doubt) }
 
-.toasts { --toasts-inset: auto auto 1rem 1rem }
-
 .file-link { display: inline; text-align: start; white-space: normal; overflow-wrap: anywhere }
 .file-link span { font-size: inherit }
 .file-link:hover { color: var(--primary-text); text-decoration: underline }
@@ -107,6 +111,7 @@ html, body { background: var(--desk) }
 .export { --code-max-height: 32rem }
 
 .notice {
+  margin: 0;
   padding: 0.5rem 0.9rem;
   border-radius: var(--radius);
   background: color-mix(in srgb, var(--queued) 11%, transparent);

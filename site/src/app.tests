@@ -52,6 +52,8 @@ test "a doubtful file that's spared joins the queue as an orphan" {
   tab.click("Delete all but the doubtful (514 MB)")
   expect queue(tab)[6] == "abbot_stern.png 5 MB"
   expect tab.texts(css(".entry .badge.primary")) == ["Grew", "Newly orphaned"]
+  open_cluster(tab, "abbot_stern.png")
+  expect tab.is_visible("Only deleted files refer to this file.")
 }
 
 test "keeping a cluster protects what it shared" {
@@ -105,4 +107,19 @@ test "the map has the cluster's files, and those outside it that they use" {
     "mossy_stone.mat: 1 MB · shared",
   ]
   expect tab.count(css(".arrow")) == 11 and tab.count(css(".arrow.outside")) == 2
+}
+
+test "every screen fits a phone" {
+  tab = open_tab("/")
+  tab.resize(360, 800)
+  tab.click("Delete all but the doubtful (514 MB)")
+  for title in ["Queue", "Removal list", "All files", "Project"] {
+    tab.click(title)
+    expect not tab.overflows_horizontally(css("html"))
+  }
+}
+
+test "random use never breaks the page" {
+  set_time_limit(120s)
+  open_tab("/").run_random_steps(80)
 }

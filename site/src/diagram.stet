@@ -16,9 +16,6 @@ const max_columns = 5
 const max_member_rows = 8
 const max_rows = max_member_rows + 2
 
-// A small diagram is centered in this many columns, so that its boxes aren't blown up.
-const min_columns = 4
-
 pub data Node { key file: Size, is_member: Bool, x: Int, y: Int }
 pub data Arrow { from: Node, to: Node }
 pub data Diagram { nodes: List<Node>, arrows: List<Arrow>, width: Int, height: Int }
@@ -33,14 +30,12 @@ pub fn of(cluster: Cluster, project: Project) -> Diagram {
   tree.grow(project, max_rows, file => members.has(file), file => not members.has(file))
   _ = tree.place(0, margin)
 
-  used_columns = 1 + (tree.branches.map(branch => branch.column).max() else 0)
-  columns = max(used_columns, min_columns)
-  left = margin + (columns - used_columns) * column_step / 2
+  last_column = tree.branches.map(branch => branch.column).max() else 0
   nodes = tree.branches.map(it => {
     Node {
       file: it.file,
       is_member: members.has(it.file),
-      x: left + it.column * column_step,
+      x: margin + it.column * column_step,
       y: it.y,
     }
   })
@@ -48,7 +43,7 @@ pub fn of(cluster: Cluster, project: Project) -> Diagram {
   Diagram {
     arrows: arrows_among(nodes, project),
     nodes,
-    width: 2 * margin + (columns - 1) * column_step + box_width,
+    width: 2 * margin + last_column * column_step + box_width,
     height: 2 * margin + (tree.rows - 1) * row_step + box_height,
   }
 }

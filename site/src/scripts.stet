@@ -19,7 +19,7 @@ pub fn write(format: Format, project: Project, review: Review, doubts: [Doubt]) 
   lines.push(
     "# Removing {words.files(review.removals.size)} frees {review.freed.with_commas()} bytes."
   )
-  lines.push("# Go from the top, and nothing is removed before the files that refer to it.\n")
+  lines.push("# Each file goes before the files that it uses.\n")
   for step in review.steps(project) {
     if step.size > 1 {
       lines.push("# These {step.size} files are a circle, and go together.")

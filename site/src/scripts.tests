@@ -20,7 +20,7 @@ test "a script removes a circle in one command, marks doubts and quotes odd name
     #!/bin/sh
     set -e
     # Removing 3 files frees 1,006 bytes.
-    # Go from the top, and nothing is removed before the files that refer to it.
+    # Each file goes before the files that it uses.
 
     # These 2 files are a circle, and go together.
     rm -- a b

@@ -31,13 +31,11 @@ fn story(cluster: Cluster) -> Text {
   ranks = cleanup.project.order.ranks
   circle = cluster.files.count(file => ranks[file] == ranks[cluster.lead])
   held = cluster.files.size - circle
-  more = held.with_noun("more file", "more files")
-  match (circle, held) {
-    (1, 0) => "Nothing refers to this file."
-    (1, _) => "Nothing refers to this file, and it alone holds {more}."
-    (_, 0) => "Nothing else refers to this circle of {circle} files."
-    else => "Nothing else refers to this circle of {circle} files, and it alone holds {more}."
-  }
+  is_orphaned = cluster.change(cleanup.project, cleanup.review.fates) == :orphaned
+  users = if is_orphaned { "Only deleted files refer" } else { "Nothing else refers" }
+  top = if circle == 1 { "this file" } else { "this circle of {circle} files" }
+  if held == 0 { return "{users} to {top}." }
+  "{users} to {top}, and it alone holds {held.with_noun("more file", "more files")}."
 }
 
 // The next cluster takes this one's place at once, so a double click's second half is ignored.

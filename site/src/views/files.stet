@@ -37,8 +37,8 @@ pub view ClusterFiles(files: List<Size>) {
   live rows = files.map(file => row_of(file))
   live columns = [
     column("path", "File", cell_class: "wrap"),
-    column("doubt", "Doubt", width: 130),
-    column("bytes", "Size", width: 120),
+    column("doubt", "Doubt", width: 130, cell_class: "card-top"),
+    column("bytes", "Size", width: 120, cell_class: "card-top"),
   ]
   live table = data_table.table(@rows, row => row.path, @columns, default_sort: "-bytes")
 

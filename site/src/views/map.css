@@ -15,6 +15,7 @@ figcaption {
 svg {
   display: block;
   width: 100%;
+  min-height: 13rem;
   background: radial-gradient(var(--border) 1px, transparent 1px) 0 0 / 18px 18px var(--desk);
 }
 

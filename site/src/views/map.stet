@@ -19,6 +19,7 @@ pub view ClusterMap(cluster: Cluster) {
     <Zoomable key={cluster.lead} label="Map of the cluster">
       <svg
         viewBox="0 0 {@shown.width} {@shown.height}"
+        style.max-height="{@shown.height}px"
         role="group"
         aria-label="Files and references"
       >
@@ -41,7 +42,8 @@ pub view ClusterMap(cluster: Cluster) {
       if @members_shown < cluster.files.size {
         <strong>"The map shows {@members_shown} of {words.files(cluster.files.size)}. "</strong>
       }
-      "Arrows point to what a file uses. Dashed files are outside the cluster, and stay if it goes."
+      "Arrows point to what a file uses. Dashed files are outside the cluster, and stay if it goes. "
+      "Click a file for more."
     </figcaption>
   </figure>
 }
