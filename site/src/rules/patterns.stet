@@ -15,6 +15,8 @@ pub type Pattern {
   pub readonly shape: Text,
   // Engines often add a folder in front of a name, and an extension after it.
   wildcard: Text,
+  // Looking for this rules out most paths far sooner than the wildcard could.
+  longest_fixed_part: Text,
 }
 
 // Reads a pattern such as `sfx/step_{surface}_%02d.wav` or `load("maps/" + name)`. The note may say
@@ -26,7 +28,8 @@ pub fn Pattern.new(written: Str, note: Str = "") -> Pattern {
   from_top = template.cut_last_text("../").1 else template[..]
   var shape = paths.key(star_gaps(from_top.replace("**/", "*")))
   while shape.contains("**") { shape = shape.replace("**", "*") }
-  Pattern { written, note, wildcard: "*/{shape.trim_prefix("/")}.*", shape }
+  longest_fixed_part = Text(shape.split('*').list().max_by(part => part.size) else "")
+  Pattern { written, note, wildcard: "*/{shape.trim_prefix("/")}.*", shape, longest_fixed_part }
 }
 
 // A path as patterns see it, with a slash before every folder and a dot after every name.
@@ -35,7 +38,7 @@ pub type Subject { text: Text }
 pub fn Subject.new(path: Str) -> Subject { Subject { text: "/{paths.key(path)}." } }
 
 pub fn Pattern.matches(self, subject: Subject) -> Bool {
-  glob.matches_wildcard(@wildcard, subject.text)
+  subject.text.contains(@longest_fixed_part) and glob.matches_wildcard(@wildcard, subject.text)
 }
 
 // An apostrophe by itself may just be part of a name.

@@ -10,6 +10,9 @@ import ../words
 // One mistake may be repeated on thousands of lines, so a list of problems starts with this many.
 const first_problems = 5
 
+// A browser takes seconds to lay out a field of several megabytes.
+const max_field_bytes = 200_000
+
 table title(part: Part) -> Str {
   :files      => "Files"
   :references => "References"
@@ -18,7 +21,7 @@ table title(part: Part) -> Str {
 }
 
 table hint(part: Part) -> Str {
-  :files      => "A path and a size on each line, either way round. The output of du -ab works."
+  :files      => "A path and a size on each line, in either order. Sizes are in bytes, or have a unit."
   :references => "A file, an arrow, and the files that it uses. A tab or a comma can be the arrow."
   :shipped    => "Where the game starts: files, folders or wildcards. All that they lead to is safe."
   :patterns   => "The names that scripts build. Paste a format string, a wildcard or the expression."
@@ -60,15 +63,6 @@ pub view Editor() {
 }
 
 view PartField(part: Part) {
-  var text = copy editing.draft.text(part)
-
-  // The field needs a var of its own, which has to follow a file that's opened or a discard.
-  task follow_the_draft {
-    restart on editing.draft
-
-    @text = editing.draft.text(part)
-  }
-
   <section class="panel stack list-{part.name}">
     <header>
       <hgroup><h3>{title(part)}</h3><p>{hint(part)}</p></hgroup>
@@ -81,15 +75,43 @@ view PartField(part: Part) {
         <Icon name={icons.folder_open}/>"Open"
       </uploads.FileButton>
     </header>
-    <CodeField
-      aria-label={title(part)}
-      placeholder={example(part)}
-      value={edit @text}
-      on.input={editing.write(part, value)}
-    />
+    <ListText part={part}/>
     <Problems found={editing.problems.filter(problem => problem.part == part)}/>
     if part == :patterns and not editing.is_changed { <PatternReadings/> }
   </section>
+}
+
+view ListText(part: Part) {
+  var edits_anyway = false
+
+  if @edits_anyway or editing.draft.text(part).size <= max_field_bytes {
+    <TextField part={part}/>
+  } else {
+    <code_view.Lines text={editing.draft.text(part)} title={title(part)}/>
+    <p class="row muted">
+      "A list this long is slow to edit here."
+      <button class="small end" on.click={@edits_anyway = true}>"Edit anyway"</button>
+      <button class="small" on.click={editing.write(part, "")}>"Clear"</button>
+    </p>
+  }
+}
+
+view TextField(part: Part) {
+  var text = copy editing.draft.text(part)
+
+  // The field needs a var of its own, which has to follow a file that's opened or a discard.
+  task follow_the_draft {
+    restart on editing.draft
+
+    @text = editing.draft.text(part)
+  }
+
+  <CodeField
+    aria-label={title(part)}
+    placeholder={example(part)}
+    value={edit @text}
+    on.input={editing.write(part, value)}
+  />
 }
 
 view Problems(found: List<Problem>) {
@@ -118,7 +140,7 @@ view Problems(found: List<Problem>) {
 view PatternReadings() {
   <ul class="readings muted">
     for at, pattern in cleanup.project.patterns key at {
-      count = cleanup.project.matches.count(found => found.has(at))
+      count = cleanup.project.matches.count(found => found.has(Size(at)))
       <li><code>{pattern.shape}</code> " matches {words.files(count)}"</li>
     }
   </ul>

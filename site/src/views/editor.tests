@@ -1,4 +1,5 @@
 import test_tabs { BrowserTab, becomes_true, css, open_tab }
+import ../large
 import ../screen { queue, totals }
 
 with test_tabs
@@ -115,4 +116,25 @@ test "a yes can't delete what another tab kept while the question was open" {
   test_tabs.wait(1s)
   first.click("Delete anyway")
   expect totals(first).ends_with("606 MB 11 files, 0 B 0 files, 896 MB 21 files, 0 B 0 files")
+}
+
+test "a project of 50,000 files is read and worked through" {
+  set_time_limit(300s)
+  pasted = large.studio(500)
+  tab = open_tab("/")
+  tab.click("Paste in your own project")
+  for part in Part.all {
+    tab.add_file(part.name, "text/plain", pasted.text(part).bytes)
+    tab.type(css(".list-{part.name} input[type=file]"), part.name)
+  }
+
+  tab.click("Build the queue")
+  expect tab.texts(css(".clusters h2")).join("").lower_ascii() == "499 clusters, largest first"
+  tab.click("Delete cluster")
+  expect totals(tab)
+    .ends_with("101 kB 101 files, 0 B 0 files, 0 B 0 files, 49.8 MB 49,800 files, 100 kB 100 files")
+
+  tab.click("Project")
+  tab.click(css(".list-files button", text: "Clear"))
+  expect tab.value("Files") == ""
 }

@@ -1,0 +1,23 @@
+// A made-up project of any size, for trying the page at a studio's scale.
+import ./input/sources { Sources }
+
+// Each level is a chain of 100 files of a kilobyte, all of which use one common material. The first
+// level ships, and a pattern matches the last file of every fifth level.
+pub fn studio(levels: Int) -> Sources {
+  var made = Sources { files: "Assets/Art/common.mat 1000\n", shipped: path(0, 0) }
+  for level in 0..levels {
+    for part in 0..100 {
+      made.files.add("{path(level, part)} 1000\n")
+      made.references.add("{path(level, part)} -> Assets/Art/common.mat\n")
+      if part > 0 {
+        made.references.add("{path(level, part - 1)} -> {path(level, part)}\n")
+      }
+    }
+
+    if level % 5 == 0 { made.patterns.add("Levels/Level_{level}/%s_99\n") }
+  }
+
+  made
+}
+
+fn path(level: Int, part: Int) -> Text { "Assets/Levels/Level_{level}/Props/Piece_{part}.prefab" }
