@@ -18,6 +18,11 @@ pub fn read(pasted: Sources) -> Reading {
 
   catalog = Catalog(assets)
   found = references.read(pasted.references, catalog, edit problems)
+  if pasted.references.is_blank() and not assets.is_empty() {
+    message = "With no references, every file that isn't named as shipped looks unused."
+    problems.push(Problem { part: :references, line: none, severity: :warning, message })
+  }
+
   for file in read_shipped(pasted.shipped, catalog, edit problems) + found.from_outside {
     assets[file].is_shipped = true
   }

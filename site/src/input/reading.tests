@@ -1,5 +1,6 @@
 const base = Sources {
   files: "main.scene 1\nold/a.scene 2\nold/b.png 4\nold/B.png 8\nold/c, d.png 16",
+  references: "old/a.scene -> old/b.png",
   shipped: "main.scene",
 }
 
@@ -29,6 +30,20 @@ test "a name may have a comma in it" {
   expect alone.project.links.targets[0] == [4]
   among_others = read(Sources { ..base, references: "main.scene -> old/c, d.png, old/a.scene" })
   expect among_others.project.links.targets[0] == [4, 1]
+}
+
+test "a name that could be either of two files refers to both" {
+  pasted = Sources {
+    ..base,
+    files: "{base.files}\nold/main.scene 32",
+    references: "old/a.scene -> main.scene",
+  }
+
+  expect read(pasted).project.links.targets[1] == [0, 5]
+}
+
+test "a list of references that's been left blank is pointed out" {
+  expect complaints(Sources { ..base, references: "\n" }) == ["warning in references 0"]
 }
 
 test "a chain through a file that isn't listed still protects its end" {

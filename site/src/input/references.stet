@@ -74,8 +74,7 @@ fn target_names(used: Str, source: Str, catalog: Catalog) -> List<Text> {
   names.filter(name => name != "")
 }
 
-// A name is from the project's top, or failing that from the folder of the file that uses it.
+// A name may be from the project's top or from its user's folder. If both fit, both files count.
 fn resolve(name: Str, source: Str, catalog: Catalog) -> List<Size> {
-  files = catalog.named(name)
-  if files.is_empty() { catalog.named("{source}/../{name}") } else { files }
+  catalog.named(name) + catalog.named("{source}/../{name}")
 }

@@ -4,6 +4,7 @@ import glob
 import ./paths
 
 const name_letters = ascii_set_where(c => c is 'a'..='z' | 'A'..='Z' | '0'..='9' | '_')
+const capitals = ascii_set_where(c => c is 'A'..='Z')
 const format_flags = ascii_set("0123456789.+-#$lhz")
 const name_enders = ascii_set(",()[]:%|?;")
 const quotes = ascii_set("\"'`")
@@ -22,14 +23,20 @@ pub type Pattern {
 // Reads a pattern such as `sfx/step_{surface}_%02d.wav` or `load("maps/" + name)`. The note may say
 // where it was found.
 pub fn Pattern.new(written: Str, note: Str = "") -> Pattern {
-  template = if is_code(written) { join_strings(written) } else { Text(written) }
+  shape = shape_of(written.replace(`\`, "/"))
+  longest_fixed_part = Text(shape.split('*').list().max_by(part => part.size) else "")
+  Pattern { written, note, wildcard: "*/{shape.trim_prefix("/")}.*", shape, longest_fixed_part }
+}
+
+fn shape_of(written: Str) -> Text {
+  var template = if is_code(written) { join_strings(written) } else { Text(written) }
+  if template.ends_with("/") { template.add("*") }
 
   // There's no telling which folder "../" climbs to, so only what follows it counts.
   from_top = template.cut_last_text("../").1 else template[..]
   var shape = paths.key(star_gaps(from_top.replace("**/", "*")))
   while shape.contains("**") { shape = shape.replace("**", "*") }
-  longest_fixed_part = Text(shape.split('*').list().max_by(part => part.size) else "")
-  Pattern { written, note, wildcard: "*/{shape.trim_prefix("/")}.*", shape, longest_fixed_part }
+  shape
 }
 
 // A path as patterns see it, with a slash before every folder and a dot after every name.
@@ -86,13 +93,18 @@ fn after_gap(first: Char, rest: Str) -> Str? {
     '$' | '#' if rest.starts_with("\{") => rest.cut('}').1
     '$' if rest.starts_with("(") => rest.cut(')').1
     '$' => rest.trim_start_chars(name_letters)
+    '#' => rest
     '%' => after_format(rest)
     else => none
   }
 }
 
-// Skips the rest of a format such as %s, %02d or %(name)s.
+// Skips the rest of a format such as %s, %02d, %(name)s or %NAME%.
 fn after_format(rest: Str) -> Str? {
+  if rest.bytes.skip(0, capitals) > 1 {
+    return rest.trim_start_chars(name_letters).trim_prefix("%")
+  }
+
   flags = if rest.starts_with("(") { try rest.cut(')').1 } else { rest }
   var after = flags.trim_start_chars(format_flags)
   _ = try after.next_char()

@@ -18,6 +18,8 @@ test "each way to write a gap reads as a star" {
     "%lld",
     "%1$s",
     "%(n)s",
+    "%HIT_NAME%",
+    "####",
   )
   expect Pattern("sfx/hit_{gap}.wav").shape == "sfx/hit_*.wav"
 }
@@ -41,6 +43,10 @@ test "case, slashes, leading folders and a missing extension don't hide a match"
   expect loads("art/**/rock.png", "art/rock.png") and loads("art/**/rock.png", "art/a/b/rock.png")
   expect loads("smith's_*.png", "smith's_anvil.png")
   expect loads("a[1].png", "a[1].png") and loads("100%", "100%")
+}
+
+test "a folder stands for all that's in it" {
+  expect loads(each("sfx/steps/", `..\sfx\`), "game/sfx/steps/wood.wav")
 }
 
 test "a pattern doesn't match just anything" {
