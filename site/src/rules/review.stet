@@ -59,6 +59,7 @@ pub fn Review.new(project: Project, decisions: Decisions) -> Review {
 
   // The removal list has only what was chosen, in a safe order.
   claim every file in result.removals { decisions.deleted.has(project.assets[file].path) }
+  claim every file, fate in result.fates { result.removals.has(file) == (fate == :deleted) }
   claim breaks_no_reference(project, result.removals)
 
   decided = decide(project, decisions.choices(project))
