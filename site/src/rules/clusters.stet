@@ -68,11 +68,7 @@ fn group(files: [Size], held_by: [Holder]) -> List<List<Size>> {
   claim every lead in 0..result.size { result[lead] == held_only_by(lead, files, held_by) }
 
   var groups = List.filled(held_by.size, List<Size>())
-  for at, file in files {
-    invariant every lead in 0..groups.size {
-      groups[lead] == held_only_by(lead, files[..at], held_by)
-    }
-
+  for file in files {
     if held_by[file] is :only(lead) { groups[lead].push(file) }
   }
 

@@ -1,6 +1,5 @@
 // What becomes of each file. It's all worked out afresh from the choices, and no set of choices can
 // make it unsafe, so they may be stale or in any order.
-import ./links { chain_stays_inside }
 import ./project { Project }
 
 pub type Choice = undecided | keep | delete
@@ -55,6 +54,4 @@ pub proof fn chain_is_protected(project: Project, fates: [Fate], chain: [Size]) 
   require are_consistent(project, fates) and project.links.is_chain(chain)
   require fates[chain[0]].is_protected()
   claim every at in 0..chain.size { fates[chain[at]].is_protected() }
-
-  chain_stays_inside(project.links, fates.map(fate => fate.is_protected()), chain)
 }

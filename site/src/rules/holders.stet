@@ -36,12 +36,7 @@ pub fn find(project: Project, fates: [Fate]) -> List<Holder> {
   var holders = List.filled(fates.size, Holder.nobody)
 
   // In this order, a file that no earlier cluster has reached can only be a lead.
-  for at, file in project.order.files {
-    invariant are_settled(project, fates, holders)
-    invariant every done in project.order.files[..at] {
-      if fates[done] == :leftover { holders[done] != :nobody }
-    }
-
+  for file in project.order.files {
     if fates[file] == :leftover and holders[file] == :nobody {
       spread(project, fates, edit holders, file)
     }

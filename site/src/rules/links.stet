@@ -80,6 +80,7 @@ pub fn Links.reach(self, starts: [Bool]) -> List<Bool> {
   }
 
   while pending.pop() is some(from) {
+    // Nothing is marked that the starts don't lead to.
     invariant is_within(starts, is_reached) and @leads_to(starts, is_reached)
     invariant every file in pending { file < starts.size and is_reached[file] }
     invariant every file in 0..starts.size {
@@ -101,10 +102,4 @@ pub fn Links.reach(self, starts: [Bool]) -> List<Bool> {
   }
 
   is_reached
-}
-
-// A chain of any length that starts in a closed set never leaves it.
-pub proof fn chain_stays_inside(links: Links, set: [Bool], chain: [Size]) {
-  require links.is_closed(set) and links.is_chain(chain) and set[chain[0]]
-  claim every at in 0..chain.size { set[chain[at]] }
 }

@@ -54,10 +54,6 @@ fn rank_files(links: Links, turns: [Size]) -> List<Size> {
   unranked = turns.size
   var ranks: List<Size> = List.filled(links.file_count(), unranked)
   for rank, first in turns {
-    invariant every file in 0..ranks.size {
-      (ranks[file] < rank or ranks[file] == unranked) and follows_its_sources(links, ranks, file)
-    }
-
     var pending: List<Size> = [first]
     while pending.pop() is some(file) {
       invariant every other in 0..ranks.size { ranks[other] <= rank or ranks[other] == unranked }
