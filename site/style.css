@@ -58,13 +58,14 @@ html, body { background: var(--desk) }
 }
 
 .panel {
-  --background: var(--card);
   min-width: 0;
   padding: clamp(0.9rem, 2vw, 1.5rem);
   border: 1px solid var(--border);
   border-radius: 0.9rem;
   background: var(--card);
 }
+
+.panel :is(tr, th) { --row-background: var(--card); background-color: var(--card) }
 
 .caption {
   color: var(--muted-foreground);

@@ -15,7 +15,6 @@ figcaption {
 svg {
   display: block;
   width: 100%;
-  min-height: 13rem;
   background: radial-gradient(var(--border) 1px, transparent 1px) 0 0 / 18px 18px var(--desk);
 }
 
@@ -35,3 +34,8 @@ marker path { fill: var(--in-game) }
 .file.doubtful { --tone: var(--doubt) }
 .doubtful .frame { fill: var(--doubt-wash) }
 .outside .facts, .doubtful .facts { fill: var(--tone) }
+
+/* This keeps the zoom buttons off a map that has shrunk to fit a phone. */
+@media (max-width: 40rem) {
+  svg { min-height: 15rem }
+}
