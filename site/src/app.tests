@@ -123,3 +123,23 @@ test "random use never breaks the page" {
   set_time_limit(120s)
   open_tab("/").run_random_steps(80)
 }
+
+test "the bars in the queue and on the map are in proportion" {
+  tab = open_tab("/")
+  expect tab.count(css(".entry-bar[style*='100%']")) == 1
+
+  // The pond is 62 of the largest cluster's 519 MB, and its fish is 45 of those 62.
+  open_cluster(tab, "pond.scene")
+  expect tab.count(css("[aria-current=true] .entry-bar[style*=' 11%']")) == 1
+  expect tab.count(css(".share[width='142']")) == 1
+}
+
+test "the table of all files starts with the largest, and says where each stands" {
+  tab = open_tab("/")
+  tab.click("Keep cluster")
+  tab.click("All files")
+  expect tab.texts(css("td .file-link"))[..3]
+    == ["trailer/flythrough.mp4", "levels/sunken_abbey/abbey.lightmap", "art/harbor/docks.png"]
+  expect tab.texts(css("td .swatch"))[..3] == ["In the queue", "Kept", "In the game"]
+  expect tab.texts(css("td:last-child"))[..3] == ["210 MB", "164 MB", "120 MB"]
+}
