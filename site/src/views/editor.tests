@@ -67,6 +67,47 @@ test "a new pattern marks a file that's already on the removal list" {
   expect tab.texts(css(".readings li")) == ["*.png matches 2 files"]
 }
 
+// It opens a project that was saved with a shipped level on its removal list.
+fn with_shipped_level_deleted() -> BrowserTab {
+  lists = concat([
+    `{"files":"levels/harbor.scene 40\nlevels/dlc/reef.scene 30\nart/docks.png 100\nart/old.png 7",`,
+    `"references":"levels/harbor.scene -> art/docks.png",`,
+    `"shipped":"levels/**/*.scene","patterns":""}`,
+  ])
+  decisions = `{"kept":[],"deleted":["levels/harbor.scene","art/docks.png","art/old.png"]}`
+  tab = open_tab("/")
+  tab.store_file("sources/current", lists)
+  tab.store_file("decisions/current", decisions.bytes)
+  tab.reload()
+  tab
+}
+
+test "levels that ship by a wildcard stay out of the queue" {
+  tab = open_tab("/")
+  tab.click("Paste in your own project")
+  tab.type(
+    "Files",
+    "levels/harbor.scene 40\nlevels/dlc/reef.scene 30\nart/docks.png 100\nart/old.png 7",
+  )
+  tab.type("References", "levels/harbor.scene -> art/docks.png")
+  tab.type("Shipped files", "maps/**/*.scene")
+  tab.click("Build the queue")
+  expect tab.texts(css(".problems li"))
+    == ["Error on line 1: Nothing in the file list matches maps/**/*.scene."]
+  tab.type("Shipped files", "levels/**/*.scene")
+  tab.click("Build the queue")
+  expect queue(tab) == ["old.png 7 B"]
+  expect totals(tab)
+    == "177 B 4 files, 170 B 3 files, 0 B 0 files, 0 B 0 files, 7 B 1 file, 0 B 0 files"
+}
+
+test "a saved project opens with nothing that ships on its removal list" {
+  tab = with_shipped_level_deleted()
+  tab.click("Removal list")
+  expect tab.texts(css("td .file-link")) == ["art/old.png"]
+  expect tab.is_visible("Removing 1 file frees 7 B")
+}
+
 test "a list can come from a file, if that's text" {
   tab = with_own_project()
   tab.click("Project")
