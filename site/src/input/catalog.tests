@@ -1,3 +1,4 @@
+import glob
 import ../rules/decisions { Decisions }
 import ../rules/review { Review }
 import ./reading
@@ -53,4 +54,60 @@ test "a line with **/ that matches nothing is an error" {
   expect checked.has_errors()
   expect checked.problems.map(it => (it.line, it.message))
     == [(1, "Nothing in the file list matches maps/**/*.scene.")]
+}
+
+// Whether a shipped line names a file or a folder that it's in, by trying every way to read it.
+fn names(line: Str, path: Str, starts_a_name: Bool = true) -> Bool {
+  if line == "" { return path == "" or path.starts_with("/") }
+  if starts_a_name and line.strip_prefix("**/") is some(rest) {
+    return names(rest, path) or (path.cut('/').1 is some(inner) and names(line, inner))
+  }
+
+  if line[0] == '*' {
+    return names(line[1..], path, starts_a_name: false)
+      or (path != "" and names(line, path[1..], starts_a_name: false))
+  }
+
+  path != ""
+    and (line[0] == '?' or line[0] == path[0])
+    and names(line[1..], path[1..], starts_a_name: line[0] == '/')
+}
+
+// The same files in each folder, to three folders deep. One name begins and ends with the others.
+fn tree(folder: Str, depth: Int) -> List<Text> {
+  var found = List<Text>()
+  for name in ["a", "b", "ab"] {
+    found.push("{folder}{name}.x")
+    if depth < 3 { found.append(tree("{folder}{name}/", depth + 1)) }
+  }
+
+  found
+}
+
+fn expect_just_the_named_files_to_ship(listed: [Text], line: Str, written: Str) {
+  files = listed.map(path => "{path} 1").join("\n")
+  checked = reading.read(Sources { files, shipped: written })
+  named = listed.filter(path => names(line, path))
+  expect checked.project.assets.filter(asset => asset.is_shipped).map(asset => asset.path) == named
+  expect checked.has_errors() == named.is_empty()
+
+  // Reading **/ as folders loses no file that its stars would match as plain stars.
+  for wildcard in [line, "{line}/*"] {
+    expect listed.all(path => named.has(path) or not glob.matches_wildcard(wildcard, path))
+  }
+}
+
+const spellings: List<Text> = ["a", "b", "ab", "*", "?", "a?b", "a*", "a**", "**", "b.x", "*.x"]
+
+type Spelling = Int where 0 <= it < spellings.size
+type Step { is_after_any_folders: Bool, spelling: Spelling }
+type Steps = List<Step> where 1 <= it.size <= 3
+
+test "just what a line names is shipped" (steps: Steps, ends_in_slash: Bool, is_windows: Bool) {
+  line = steps
+    .map(step => "{if step.is_after_any_folders { "**/" } else { "" }}{spellings[step.spelling]}")
+    .join("/")
+  var written = if ends_in_slash { "{line}/" } else { line }
+  if is_windows { written = written.replace("/", `\`).upper_ascii() }
+  expect_just_the_named_files_to_ship(tree("", 0), line, written)
 }
