@@ -56,6 +56,18 @@ test "a line with **/ that matches nothing is an error" {
     == [(1, "Nothing in the file list matches maps/**/*.scene.")]
 }
 
+test "**/ is read the same in a path from the root, after res:// and beside accents" {
+  files = "/Épées/é.scene 1\n/Épées/a/é.scene 2\n/Épées/éé.scene 4"
+  shipped = each("/épées/**/?.scene", "/**/é.scene", "res://**/épées/**/**/é.scene")
+  expect queued(Sources { files, shipped }) == ["/Épées/éé.scene 4"]
+}
+
+test "a line may have any number of **/" {
+  files = "{"a/".repeat(60)}b.scene 1\n{"a/".repeat(59)}b.scene 2"
+  expect queued(Sources { files, shipped: "{"**/a/".repeat(60)}**/b.scene" })
+    == ["{"a/".repeat(59)}b.scene 2"]
+}
+
 // Whether a shipped line names a file or a folder that it's in, by trying every way to read it.
 fn names(line: Str, path: Str, starts_a_name: Bool = true) -> Bool {
   if line == "" { return path == "" or path.starts_with("/") }
