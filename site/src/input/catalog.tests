@@ -68,6 +68,17 @@ test "a line may have any number of **/" {
     == ["{"a/".repeat(59)}b.scene 2"]
 }
 
+test "a file doesn't hide a folder whose name differs only by case" {
+  files = "build 1\nBuild/splash.png 20\nold.png 3"
+  expect queued(Sources { files, shipped: each("Build/", "Build") }) == ["old.png 3"]
+}
+
+test "a file that's named like a wildcard doesn't hide what the wildcard matches" {
+  shipped = each("levels/*.scene", "levels/?.scene", "levels/**/a.scene")
+  files = "{shipped} 0\nlevels/a.scene 20\nold.png 3"
+  expect queued(Sources { files, shipped }) == ["old.png 3"]
+}
+
 // Whether a shipped line names a file or a folder that it's in, by trying every way to read it.
 fn names(line: Str, path: Str, starts_a_name: Bool = true) -> Bool {
   if line == "" { return path == "" or path.starts_with("/") }
