@@ -126,11 +126,23 @@ type Spelling = Int where 0 <= it < spellings.size
 type Step { is_after_any_folders: Bool, spelling: Spelling }
 type Steps = List<Step> where 1 <= it.size <= 3
 
-test "just what a line names is shipped" (steps: Steps, ends_in_slash: Bool, is_windows: Bool) {
-  line = steps
+fn line_of(steps: [Step]) -> Text {
+  steps
     .map(step => "{if step.is_after_any_folders { "**/" } else { "" }}{spellings[step.spelling]}")
     .join("/")
+}
+
+test "just what a line names is shipped" (steps: Steps, ends_in_slash: Bool, is_windows: Bool) {
+  line = line_of(steps)
   var written = if ends_in_slash { "{line}/" } else { line }
   if is_windows { written = written.replace("/", `\`).upper_ascii() }
   expect_just_the_named_files_to_ship(tree("", 0), line, written)
+}
+
+test "listing one more file never stops another from shipping" (steps: Steps, extra: Steps?) {
+  line = line_of(steps)
+  before = Sources { files: tree("", 0).map(path => "{path} 1").join("\n"), shipped: line }
+  path = line_of(extra else steps).upper_ascii()
+  after = Sources { ..before, files: "{before.files}\n{path} 1" }
+  expect reading.read(after).project.assets.starts_with(reading.read(before).project.assets)
 }
