@@ -3,13 +3,13 @@ import glob
 import ../rules/paths
 import ../rules/project { Asset }
 
-// Two files' paths may differ only by case, and a name then stands for both.
-pub type Catalog { by_key: Map<Text, List<Size>> }
+// Two paths may differ only by case, and a name then stands for both, even if one is a folder.
+pub type Catalog { by_key: Map<Text, List<Size>>, folder_keys: Set<Text> }
 
 pub fn Catalog.new(assets: [Asset]) -> Catalog {
   var by_key = Map<Text, List<Size>>()
   for file, asset in assets { by_key.get_or_insert(paths.key(asset.path), []).push(file) }
-  Catalog { by_key }
+  Catalog { folder_keys: paths.folders_of(by_key.keys()), by_key }
 }
 
 pub fn Catalog.named(self, name: Str) -> List<Size> { @by_key.get(paths.key(name)) else [] }
@@ -17,7 +17,8 @@ pub fn Catalog.named(self, name: Str) -> List<Size> { @by_key.get(paths.key(name
 // The files that a path, a folder or a wildcard such as levels/**/*.scene stands for.
 pub fn Catalog.covered_by(self, name: Str) -> List<Size> {
   key = paths.key(name)
-  if @by_key.get(key) is some(files) { return files }
+  is_plain_path = not (key.has('*') or key.has('?') or @folder_keys.has(key))
+  if is_plain_path { return @by_key.get(key) else [] }
 
   // `loose` matches too much, but rules out most paths far sooner than the wildcards could.
   loose = "/{key}/*".replace("**/", "*")

@@ -13,7 +13,9 @@ const max_total_bytes = 1_000_000_000_000_000
 pub fn read(pasted: Str, edit problems: List<Problem>) -> List<Asset> {
   lines = lines_of(:files, pasted)
   entries = read_entries(lines)
-  folders = folders_of(entries.filter_map(entry => entry?.path))
+
+  // Tools such as du list each folder among its files.
+  folders = paths.folders_of(entries.filter_map(entry => entry?.path))
   var assets = List<Asset>(), listed = Set<Text>(), total = 0
   for at, line in lines {
     match entries[at] {
@@ -86,18 +88,4 @@ fn asset_of(field: Str, bytes: Size) -> Asset? {
   path = unquote(field.trim_chars(separators))
   if path.is_empty() or path.bytes.any(byte => byte < ' ') { return none }
   Asset { path: paths.tidy(path), bytes }
-}
-
-// Tools such as du list each folder among its files, and the top one has an empty path.
-fn folders_of(file_paths: [Text]) -> Set<Text> {
-  var folders = Set<Text>.of([""])
-  for path in file_paths {
-    var inner = path[..]
-    while inner.cut_last('/') is (parent, some(_)) and not folders.has(parent) {
-      folders.add(parent)
-      inner = parent
-    }
-  }
-
-  folders
 }

@@ -25,6 +25,20 @@ pub fn name(path: Str) -> Str { path.cut_last('/').1 else path }
 // The folder that a file is in, with its last slash. It's empty for a file at the top.
 pub fn folder(path: Str) -> Str { path.trim_suffix(name(path)) }
 
+// Every folder that these files are in, without its last slash. The top one has an empty path.
+pub fn folders_of(file_paths: [Text]) -> Set<Text> {
+  var folders = Set<Text>.of([""])
+  for path in file_paths {
+    var inner = path[..]
+    while inner.cut_last('/') is (parent, some(_)) and not folders.has(parent) {
+      folders.add(parent)
+      inner = parent
+    }
+  }
+
+  folders
+}
+
 expect tidy(`.\art\\old\..\Rock.png`) == "art/Rock.png"
 expect tidy("/game/./a.png") == "/game/a.png" and tidy("../../a.png") == "../../a.png"
 expect key("res://Art/E\u{301}pe\u{301}e.PNG") == "art/épée.png"
