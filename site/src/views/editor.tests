@@ -108,6 +108,20 @@ test "a saved project opens with nothing that ships on its removal list" {
   expect tab.is_visible("Removing 1 file frees 7 B")
 }
 
+test "newer lists don't bring back a deletion that was refused as the project opened" {
+  (list, text, back_in_queue) = each(
+    ("Shipped files", "levels/dlc/", "harbor.scene 140 B"),
+    ("References", "", "docks.png 100 B"),
+    ("Loading patterns", "art/*", ""),
+  )
+  tab = with_shipped_level_deleted()
+  change(tab, list, text)
+  expect queue(tab).join(", ") == back_in_queue
+  expect not tab.has_text(css("body"), "so the removal list is shorter")
+  tab.click("Removal list")
+  expect tab.texts(css("td .file-link")) == ["art/old.png"]
+}
+
 test "a list can come from a file, if that's text" {
   tab = with_own_project()
   tab.click("Project")
