@@ -44,6 +44,9 @@ pub fn use_sources(pasted: Sources) -> Size {
   if pasted == @sources { return 0 }
 
   var carried = if @is_sample { Decisions {} } else { copy @decisions }
+
+  // The decisions may have been saved by a version of the page that read the old lists differently.
+  carried.drop_refused(@project)
   @saved_sources.set(record, pasted)
   rescued = carried.drop_refused(@project)
   @saved_decisions.set(record, carried)
