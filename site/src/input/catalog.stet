@@ -1,67 +1,69 @@
 // Finds the files that a pasted name stands for.
-import glob
 import ../rules/paths
 import ../rules/project { Asset }
+import ../rules/wildcards { Wildcard, fits }
 
 // Two paths may differ only by case, and a name then stands for both, even if one is a folder.
-pub type Catalog { by_key: Map<Text, List<Size>>, folder_keys: Set<Text> }
+pub type Catalog {
+  pub readonly keys: List<Text>,
+  by_key: Map<Text, List<Size>>,
+  folder_keys: Set<Text>,
+}
+  claim is_index(@by_key, @keys)
+  claim every key in @keys { paths.has_folders_of(@folder_keys, key) }
 
-pub fn Catalog.new(assets: [Asset]) -> Catalog {
-  var by_key = Map<Text, List<Size>>()
-  for file, asset in assets { by_key.get_or_insert(paths.key(asset.path), []).push(file) }
-  Catalog { folder_keys: paths.folders_of(by_key.keys()), by_key }
+spec fn is_index(by_key: Map<Text, List<Size>>, keys: [Text]) -> Bool {
+  (every file in 0..keys.size { by_key.get(keys[file]) is some(files) and files.has(file) })
+    and every key, files in by_key {
+      every file in files { file < keys.size and keys[file] == key }
+    }
 }
 
-pub fn Catalog.named(self, name: Str) -> List<Size> { @by_key.get(paths.key(name)) else [] }
+pub fn Catalog.new(assets: [Asset]) -> Catalog {
+  claim result.keys.size == assets.size
+  claim every file, asset in assets { result.keys[file] == paths.key(asset.path) }
+
+  keys = assets.map(asset => paths.key(asset.path))
+  var by_key = Map<Text, List<Size>>()
+  for file, key in keys {
+    invariant is_index(by_key, keys[..file])
+
+    by_key.get_or_insert(key, []).push(file)
+  }
+
+  Catalog { folder_keys: paths.folders_of(keys), keys, by_key }
+}
+
+pub fn Catalog.named(self, name: Str) -> List<Size> {
+  claim every file in result { file < @keys.size }
+  claim every file, key in @keys { result.has(file) == (key == paths.key(name)) }
+
+  @by_key.get(paths.key(name)) else []
+}
+
+// The line, read as a wildcard, fits the file or a folder that it's in. Both are given as keys.
+pub spec fn covers(line: [u8], path: [u8]) -> Bool { fits(line, 0, path, 0, '/') }
 
 // The files that a path, a folder or a wildcard such as levels/**/*.scene stands for.
 pub fn Catalog.covered_by(self, name: Str) -> List<Size> {
-  key = paths.key(name)
-  is_plain_path = not (key.has('*') or key.has('?') or @folder_keys.has(key))
-  if is_plain_path { return @by_key.get(key) else [] }
+  claim every file in result { file < @keys.size }
+  claim every file, key in @keys { result.has(file) == covers(paths.key(name), key) }
 
-  // `loose` matches too much, but rules out most paths far sooner than the wildcards could.
-  loose = "/{key}/*".replace("**/", "*")
-  wildcards = cut_at_any_folders(key)
-  var covered = List<Size>()
-  for path, files in @by_key {
-    slashed = "/{path}/"
-    if glob.matches_wildcard(loose, slashed) and match_in_turn(wildcards, slashed) {
-      covered.extend(files)
+  line = paths.key(name)
+  is_plain_path = not (line.has('*') or line.has('?') or @folder_keys.has(line))
+  if is_plain_path {
+    prove every key in @keys { covers(line, key) == (key == line) } by {
+      wildcards.plain_text_fits_itself(line, key, '/')
     }
+
+    return @by_key.get(line) else []
+  }
+
+  wildcard = Wildcard(line, '/')
+  var covered = List<Size>()
+  for file, key in @keys {
+    if wildcard.matches(key) { covered.push(file) }
   }
 
   covered
-}
-
-// Gives a wildcard for each stretch between one **/ and the next, so a/**/b gives /a/* and */b/*.
-// They're for a path with a slash at each end, which makes a file and a folder look alike.
-fn cut_at_any_folders(key: Str) -> List<Text> {
-  var wildcards = List<Text>(), stretch = "/"
-  steps = key.split('/').list()
-  for at, step in steps {
-    if step == "**" and at < steps.size - 1 {
-      wildcards.push("{stretch}*")
-      stretch = "*/"
-    } else {
-      stretch.add("{step}/")
-    }
-  }
-
-  wildcards.push("{stretch}*")
-  wildcards
-}
-
-// Each wildcard stops at the first slash that it can, which leaves the most for the others. The
-// next starts on that same slash, so there needn't be a folder between them.
-fn match_in_turn(wildcards: [Text], path: Str) -> Bool {
-  var rest = path
-  for wildcard in wildcards[..wildcards.size - 1] {
-    if not glob.matches_wildcard(wildcard, rest) { return false }
-    var end: Size = 0
-    while rest[end] != '/' or not glob.matches_wildcard(wildcard, rest[..=end]) { end += 1 }
-    rest = rest[end..]
-  }
-
-  glob.matches_wildcard(wildcards[wildcards.size - 1], rest)
 }

@@ -25,12 +25,39 @@ pub fn name(path: Str) -> Str { path.cut_last('/').1 else path }
 // The folder that a file is in, with its last slash. It's empty for a file at the top.
 pub fn folder(path: Str) -> Str { path.trim_suffix(name(path)) }
 
+pub spec fn has_folders_of(folders: Set<Text>, path: [u8]) -> Bool {
+  every at in 0..path.size {
+    if path[at] == '/' {
+      any folder in folders { folder == path[..at] }
+    }
+  }
+}
+
 // Every folder that these files are in, without its last slash. The top one has an empty path.
 pub fn folders_of(file_paths: [Text]) -> Set<Text> {
+  claim every path in file_paths { has_folders_of(result, path) }
+
   var folders = Set<Text>.of([""])
-  for path in file_paths {
+  for done, path in file_paths {
+    invariant every folder in folders { has_folders_of(folders, folder) }
+    invariant every earlier in file_paths[..done] { has_folders_of(folders, earlier) }
+
     var inner = path[..]
     while inner.cut_last('/') is (parent, some(_)) and not folders.has(parent) {
+      invariant inner.size <= path.size and inner == path.bytes[..inner.size]
+      invariant every at in inner.size..path.size {
+        if path[at] == '/' {
+          any folder in folders { folder == path.bytes[..at] }
+        }
+      }
+
+      invariant every folder in folders {
+        has_folders_of(folders, folder)
+          or (inner.size <= folder.size <= path.size and folder == path.bytes[..folder.size])
+      }
+
+      invariant every earlier in file_paths[..done] { has_folders_of(folders, earlier) }
+
       folders.add(parent)
       inner = parent
     }
