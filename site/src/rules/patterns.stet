@@ -1,7 +1,7 @@
 // The names that scripts build as the game runs. A false alarm costs a moment's thought and a miss
 // breaks the game, so a pattern is always read as widely as it could be meant.
-import glob
 import ./paths
+import ./wildcards { Wildcard }
 
 const name_letters = ascii_set_where(c => c is 'a'..='z' | 'A'..='Z' | '0'..='9' | '_')
 const capitals = ascii_set_where(c => c is 'A'..='Z')
@@ -14,18 +14,26 @@ pub type Pattern {
   pub readonly written: Text,
   pub readonly note: Text,
   pub readonly shape: Text,
-  // Engines often add a folder in front of a name, and an extension after it.
-  wildcard: Text,
-  // Looking for this rules out most paths far sooner than the wildcard could.
-  longest_fixed_part: Text,
+  pub readonly wildcard: Wildcard,
 }
 
 // Reads a pattern such as `sfx/step_{surface}_%02d.wav` or `load("maps/" + name)`. The note may say
 // where it was found.
 pub fn Pattern.new(written: Str, note: Str = "") -> Pattern {
   shape = shape_of(written.replace(`\`, "/"))
-  longest_fixed_part = Text(shape.split('*').list().max_by(part => part.size) else "")
-  Pattern { written, note, wildcard: "*/{shape.trim_prefix("/")}.*", shape, longest_fixed_part }
+  Pattern { written, note, wildcard: wildcard_of(shape), shape }
+}
+
+// Engines often add folders in front of a name, and an extension after it. A gap that's a whole
+// folder may be left empty, as `root` is in `root + "/maps/" + name` for a list from that root.
+fn wildcard_of(shape: Str) -> Wildcard {
+  var text = "**/", rest = shape.trim_prefix("/")
+  while rest.cut('/') is (folder, some(inner)) {
+    text.add(if folder == "*" { "**/" } else { "{folder}/" })
+    rest = inner
+  }
+
+  Wildcard("{text}{rest}", '.')
 }
 
 fn shape_of(written: Str) -> Text {
@@ -39,14 +47,12 @@ fn shape_of(written: Str) -> Text {
   shape
 }
 
-// A path as patterns see it, with a slash before every folder and a dot after every name.
-pub type Subject { text: Text }
+// A path as patterns see it.
+pub type Subject { pub readonly key: Text }
 
-pub fn Subject.new(path: Str) -> Subject { Subject { text: "/{paths.key(path)}." } }
+pub fn Subject.new(path: Str) -> Subject { Subject { key: paths.key(path) } }
 
-pub fn Pattern.matches(self, subject: Subject) -> Bool {
-  subject.text.contains(@longest_fixed_part) and glob.matches_wildcard(@wildcard, subject.text)
-}
+pub fn Pattern.matches(self, subject: Subject) -> Bool { @wildcard.matches(subject.key) }
 
 // An apostrophe by itself may just be part of a name.
 fn is_code(written: Str) -> Bool {

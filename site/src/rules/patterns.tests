@@ -45,6 +45,22 @@ test "case, slashes, leading folders and a missing extension don't hide a match"
   expect loads("a[1].png", "a[1].png") and loads("100%", "100%")
 }
 
+test "a gap that's a whole folder may be no folder at all" {
+  written = each(
+    `root + "/levels/" + name`,
+    `load("/levels/" + name)`,
+    `{root}/levels/%s`,
+    "levels/%s/a.scene",
+    "%s/%s/levels/%s/a",
+  )
+  expect loads(written, "levels/a.scene") and loads(written, "game/levels/dlc/a.scene")
+  expect not loads(written, "old_levels/a.scene")
+}
+
+test "a folder that's left out doesn't loosen the name that follows it" {
+  expect not loads("vo/%s/hi.ogg", "vo/sushi.ogg") and not loads("vo/%s/hi.ogg", "vo/en/sushi.ogg")
+}
+
 test "a folder stands for all that's in it" {
   expect loads(each("sfx/steps/", `..\sfx\`), "game/sfx/steps/wood.wav")
 }
@@ -73,4 +89,25 @@ test "a pattern matches whatever fills its gaps" (pieces: List<(List<Letter>, Li
 
 test "two gaps in a row keep the slash that follows them" {
   expect Pattern("%s%d/a.png").shape == "*/a.png"
+}
+
+const fixed_parts: List<Text> = ["", "a", "É", "/", `\`, "/b/", "_", "x.y"]
+const gaps: List<Text> = ["*", `{n}`, `${n}`, "$(n)", "<n>", "[0-9]", "%s", "%02d", "##", "?"]
+const fillings: List<Text> = ["", "c", "7", "c/d", "c.d", "é"]
+
+type Piece { fixed: Int, gap: Int, filling: Int }
+  where 0 <= fixed < fixed_parts.size, 0 <= gap < gaps.size, 0 <= filling < fillings.size
+
+// The game joins the pieces and opens the result, so "a//b" and "/a/b" both load a/b.
+test "a pattern matches the file that the game would open" (pieces: List<Piece>, is_code: Bool) {
+  var written = "", opened = ""
+  for piece in pieces {
+    fixed = fixed_parts[piece.fixed]
+    written.add(if is_code { "\"{fixed}\" + name + " } else { "{fixed}{gaps[piece.gap]}" })
+    opened.add("{fixed}{fillings[piece.filling]}")
+  }
+
+  written.add(if is_code { `"/z"` } else { "/z" })
+  names = "{opened}/z".replace(`\`, "/").split('/').list().filter(name => name != "").join("/")
+  expect loads(written, names) and loads(written, "assets/{names}.png")
 }

@@ -1,7 +1,9 @@
 // What's known about a game's files before anyone has decided anything.
 import ./links { Links }
 import ./order { Order }
+import ./paths
 import ./patterns { Pattern, Subject }
+import ./wildcards { fits }
 
 pub data Asset { path: Text, bytes: Size, is_shipped: Bool = false }
 
@@ -20,7 +22,9 @@ pub type Project {
   }
 
 pub spec fn is_matched(patterns: [Pattern], path: Str) -> Bool {
-  any pattern in patterns { pattern.matches(Subject(path)) }
+  any pattern in patterns {
+    fits(pattern.wildcard.text, 0, paths.key(path), 0, pattern.wildcard.ender)
+  }
 }
 
 pub fn Project.new(
