@@ -17,6 +17,7 @@ test "a reference finds its files however it's spelled" {
     "old/a.scene -> old/b.png",
     "old/a.scene\told/b.png",
     `"old/a.scene","old/b.png"`,
+    `"old/a.scene -> old/b.png"`,
     `.\OLD\A.scene → res://old/b.PNG`,
     "old/a.scene->b.png, ../old/b.png,",
   )
@@ -30,6 +31,35 @@ test "a name may have a comma in it" {
   expect alone.project.links.targets[0] == [4]
   among_others = read(Sources { ..base, references: "main.scene -> old/c, d.png, old/a.scene" })
   expect among_others.project.links.targets[0] == [4, 1]
+}
+
+fn used_by_main(files: [Str], used: Str) -> List<Text> {
+  listed = files.map(path => "{path} 1\n").join("")
+  reading =
+    read(Sources { files: "main 1\n{listed}", references: "main -> {used}", shipped: "main" })
+  expect reading.problems.is_empty()
+  reading.project.links.targets[0].sorted().map(file => Text(reading.project.path(file)))
+}
+
+test "a file doesn't hide another whose name goes on after a comma" {
+  used = each("rock, big.png", `"rock, big.png"`)
+  expect used_by_main(["rock", "rock, big.png"], used) == ["rock", "rock, big.png"]
+  expect used_by_main(["a,b", "b,c", "c"], "a,b,c") == ["a,b", "b,c", "c"]
+}
+
+test "a name may have any number of commas" {
+  name = "a cat{", sitting".repeat(40)}.png"
+  expect used_by_main([name, "b"], "b, {name}, b") == [name, "b"]
+}
+
+test "a user's name may have a comma in it, if it's in quotes" {
+  pasted = Sources {
+    files: "ship, old/a.scene 1\nship, old/b.png 2",
+    references: `"ship, old/a.scene","b.png"`,
+    shipped: "*.scene",
+  }
+
+  expect read(pasted).project.links.targets == [[1], []] and complaints(pasted).is_empty()
 }
 
 test "a name that could be either of two files refers to both" {

@@ -1,12 +1,9 @@
 // Reads the references, of which each line has a file and then the files that it uses.
 import ../rules/links { Reference }
 import ./catalog { Catalog }
-import ./sources { Problem, lines_of, unquote }
+import ./sources { Line, Problem, lines_of, unquote }
 
 const list_separators = ascii_set(",\t")
-
-// A name with more commas than this is reported as missing. The limit keeps long lines quick.
-const max_commas_in_name = 4
 
 // `from_outside` has the files that are used by something that isn't in the file list. Nothing
 // says that it's unused, so they have to stay.
@@ -20,16 +17,7 @@ pub fn read(pasted: Str, catalog: Catalog, edit problems: List<Problem>) -> Foun
       continue
     }
 
-    var targets = List<Size>()
-    for name in target_names(used, source, catalog) {
-      files = resolve(name, source, catalog)
-      if files.is_empty() {
-        problems.push(line.warning("{name} isn't in the file list."))
-      }
-
-      targets.extend(files)
-    }
-
+    targets = find_targets(used, source, catalog, line, edit problems)
     users = catalog.named(source)
     if users.is_empty() {
       problems.push(
@@ -46,32 +34,41 @@ pub fn read(pasted: Str, catalog: Catalog, edit problems: List<Problem>) -> Foun
   found
 }
 
-fn split(line: Str) -> (Str, Str)? {
-  separator = try ["->", "→", "\t", ","].first_where(it => line.contains(it))
-  (source, some(used)) = line.cut_text(separator) else return none
+fn split(written: Str) -> (Str, Str)? {
+  line = unquote(written)
+
+  // A separator that's inside the first name's quotes is part of that name.
+  rest = line.strip_prefix("\"")?.cut('"').1 else line
+  separator = try ["->", "→", "\t", ","].first_where(it => rest.contains(it))
+  (_, some(used)) = rest.cut_text(separator) else return none
+  source = line[..line.size - used.size - separator.size]
   if source.is_blank() or used.contains("->") or used.contains("→") { return none }
   (unquote(source), unquote(used))
 }
 
-// Commas and tabs part the names, except for a comma that's in a listed file's name.
-fn target_names(used: Str, source: Str, catalog: Catalog) -> List<Text> {
+// Commas and tabs part the names, but a comma may also be in a name. If both fit, both count.
+fn find_targets(
+  used: Str,
+  source: Str,
+  catalog: Catalog,
+  line: Line,
+  edit problems: List<Problem>,
+) -> List<Size> {
   pieces = used.split_in(list_separators)
-  if pieces.size == 1 and used != "" { return [used] }
-
-  var names = List<Text>(), start: Size = 0
-  while start < pieces.size {
-    var end = start + 1
-    for longer in start + 1..=min(start + 1 + max_commas_in_name, pieces.size) {
-      if resolve(unquote(pieces[start..longer].join(",")), source, catalog).is_empty() { continue }
-      end = longer
-      break
+  var targets = List<Size>(), found_until: Size = 0
+  for start, piece in pieces {
+    for end in start + 1..=min(start + 1 + catalog.most_commas_after(piece), pieces.size) {
+      files = resolve(unquote(pieces[start..end].join(",")), source, catalog)
+      if not files.is_empty() { found_until = max(found_until, end) }
+      targets.extend(files)
     }
 
-    names.push(unquote(pieces[start..end].join(",")))
-    start = end
+    if found_until <= start and unquote(piece) != "" {
+      problems.push(line.warning("{unquote(piece)} isn't in the file list."))
+    }
   }
 
-  names.filter(name => name != "")
+  targets
 }
 
 // A name may be from the project's top or from its user's folder. If both fit, both files count.

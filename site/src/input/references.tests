@@ -1,0 +1,77 @@
+// Writes drawn references in each way that a tool might, and reads them back.
+import ./reading
+import ./sources { Sources }
+
+// Some of these begin or end with others, or are the same but for their folder or their case.
+const listed: List<Text> = [
+  "a", "a,b", "b", "b, c.png", "c.png", "art/a", "art/C.png", "art/c.png", "art/old/é 2.png",
+  "sea, old/a", "sea, old/b,b,b,b,b,b",
+]
+
+type Listed = Int where 0 <= it < listed.size
+type Spelling = plain | windows | godot | dotted | decomposed | relative
+type Arrow = ascii | unicode | tab | csv
+type Use { file: Listed, spelling: Spelling }
+type Uses = List<Use> where 1 <= it.size <= 4
+type Row { user: Use, arrow: Arrow, used: Uses }
+
+fn spell(use: Use, user: Str) -> Text {
+  path = listed[use.file]
+  match use.spelling {
+    :plain => path
+    :windows => path.replace("/", `\`).upper_ascii()
+    :godot => "res://{path}"
+    :dotted => "./x/../{path}"
+    :decomposed => path.replace("é", "e\u{301}")
+    :relative => match user.cut_last('/') {
+      (folder, some(_)) if path.strip_prefix("{folder}/") is some(inner) => inner
+      else => "{"../".repeat(user.count("/"))}{path}"
+    }
+  }
+}
+
+fn Row.write(self, is_user_listed: Bool = true) -> Text {
+  user = "{spell(@user, "")}{if is_user_listed { "" } else { ".lost" }}"
+  names = @used.map(use => spell(use, listed[@user.file]))
+  match @arrow {
+    :ascii => "{user} -> {names.join(", ")}"
+    :unicode => "{user}→{names.join(",")}"
+    :tab => "{user}\t{names.join("\t")}"
+    :csv => "\"{user}\",\"{names.join(`","`)}\""
+  }
+}
+
+fn read_lines(lines: [Text]) -> reading.Reading {
+  files = listed.map(path => "{path} 1\n").join("")
+  reading.read(Sources { files: "{files}main 1", references: lines.join("\r\n"), shipped: "main" })
+}
+
+// Whether the file's name, without its folder, is somewhere in the row.
+fn Row.mentions(self, file: Int) -> Bool {
+  name = (listed[file].cut_last('/').1 else listed[file]).lower_ascii()
+  written = @used.map(use => spell(use, listed[@user.file])).join(",").lower_ascii()
+  written.replace("e\u{301}", "é").replace(" ", "").contains(name.replace(" ", ""))
+}
+
+test "no reference is lost however it's written, and none is made up" (rows: List<Row>) {
+  checked = read_lines(rows.map(row => row.write()) + ["# The end."])
+  targets = checked.project.links.targets
+  expect checked.problems.is_empty()
+  for row in rows {
+    expect row.used.all(use => targets[row.user.file].has(use.file))
+  }
+
+  for from, path in listed {
+    own = rows.filter(row => listed[row.user.file].equals_no_case_ascii(path))
+    expect targets[from].all(to => own.any(row => row.mentions(to)))
+    expect not checked.project.assets[from].is_shipped
+  }
+}
+
+test "what an unlisted file uses is shipped, however it's written" (row: Row) {
+  checked = read_lines([row.write(is_user_listed: false)])
+  assets = checked.project.assets
+  expect checked.problems.map(problem => problem.severity) == [:warning]
+  expect row.used.all(use => assets[use.file].is_shipped)
+  for file in 0..listed.size { expect row.mentions(file) or not assets[file].is_shipped }
+}
