@@ -58,8 +58,8 @@ fn last_word(piece: Str) -> Text {
   unicode.fold_simple(unicode.nfc(piece.split_in(word_breaks).last() else ""))
 }
 
-// How many commas a listed name could have, if this is all of it up to the first. Trying no more than
-// that keeps a long line of references quick.
+// How many commas a listed name could have, if this is all of it up to the first. Trying no more
+// than that keeps a long line of references quick.
 pub fn Catalog.most_commas_after(self, piece: Str) -> Size {
   if @commas_after.is_empty() { 0 } else { @commas_after.get(last_word(piece)) else 0 }
 }

@@ -1,17 +1,58 @@
 // Turns the four pasted texts into a project.
 import ../rules/links { Links }
+import ../rules/paths
 import ../rules/patterns { Pattern }
-import ../rules/project { Project }
-import ./catalog { Catalog }
+import ../rules/project { Asset, Project }
+import ./catalog { Catalog, covers }
 import ./file_list
 import ./references
-import ./sources { Line, Part, Problem, Sources, lines_of }
+import ./sources { Line, Part, Problem, Sources, has_error, lines_of, unquote }
 
 pub data Reading { project: Project, problems: List<Problem> }
 
 pub fn Reading.has_errors(self) -> Bool { @problems.any(problem => problem.severity == :error) }
 
 pub fn read(pasted: Sources) -> Reading {
+  // No shipped file is lost, and a slip that would leave the game unprotected is an error.
+  claim every line in lines_of(:shipped, pasted.shipped) {
+    every asset in result.project.assets {
+      if covers(paths.key(unquote(line.text)), paths.key(asset.path)) { asset.is_shipped }
+    }
+  }
+
+  claim every line in lines_of(:shipped, pasted.shipped) {
+    result.has_errors() or any asset in result.project.assets {
+      covers(paths.key(unquote(line.text)), paths.key(asset.path))
+    }
+  }
+
+  claim result.has_errors() or any asset in result.project.assets { asset.is_shipped }
+
+  // No reference is lost. If its user isn't listed, what it names ships.
+  claim every line in lines_of(:references, pasted.references) {
+    if references.split(line.text) is some((source, used)) {
+      every to, target in result.project.assets {
+        if references.names(used, source, paths.key(target.path)) {
+          (target.is_shipped
+              or any user in result.project.assets { paths.key(user.path) == paths.key(source) })
+            and every from, user in result.project.assets {
+              if paths.key(user.path) == paths.key(source) {
+                result.project.links.targets[from].has(to)
+              }
+            }
+        }
+      }
+    } else {
+      result.has_errors()
+    }
+  }
+
+  // No pattern is lost.
+  claim result.project.patterns.size == lines_of(:patterns, pasted.patterns).size
+  claim every at, line in lines_of(:patterns, pasted.patterns) {
+    if read_pattern(line.text) returns pattern { result.project.patterns[at] == pattern }
+  }
+
   var problems = List<Problem>()
   var assets = file_list.read(pasted.files, edit problems)
   if assets.is_empty() { problems.push(missing(:files, "List at least one file.")) }
@@ -23,15 +64,41 @@ pub fn read(pasted: Sources) -> Reading {
     problems.push(Problem { part: :references, line: none, severity: :warning, message })
   }
 
-  for file in read_shipped(pasted.shipped, catalog, edit problems) + found.from_outside {
-    assets[file].is_shipped = true
-  }
+  shipped = read_shipped(pasted.shipped, catalog, edit problems)
+  mark_shipped(edit assets, shipped)
+  mark_shipped(edit assets, found.from_outside)
+  prove has_error(problems) or assets[shipped[0]].is_shipped
 
   links = Links(assets.size, found.between.keys())
+  prove every reference in found.between { links.targets[reference.from].has(reference.to) }
+  prove every file in found.from_outside { assets[file].is_shipped }
+  prove every file, asset in assets { paths.key(asset.path) == catalog.keys[file] }
+  prove every line in lines_of(:references, pasted.references) {
+    if references.split(line.text) is some((source, used)) {
+      every to, target in assets {
+        if references.names(used, source, catalog.keys[to]) {
+          (target.is_shipped or catalog.keys.has(paths.key(source)))
+            and every from in 0..assets.size {
+              if catalog.keys[from] == paths.key(source) { links.targets[from].has(to) }
+            }
+        }
+      }
+    }
+  }
+
   pattern_lines = lines_of(:patterns, pasted.patterns)
   project = Project(assets, links, pattern_lines.map(line => read_pattern(line.text)))
   problems.append(idle_patterns(pattern_lines, project))
   Reading { project, problems }
+}
+
+fn mark_shipped(edit assets: List<Asset>, files: [Size]) {
+  claim assets.size == (old assets).size
+  claim every file, before in old assets {
+    assets[file] == Asset { ..before, is_shipped: before.is_shipped or files.has(file) }
+  }
+
+  for file in files { assets[file].is_shipped = true }
 }
 
 fn missing(part: Part, message: Str) -> Problem {
@@ -40,6 +107,19 @@ fn missing(part: Part, message: Str) -> Problem {
 
 // A slip here could put the whole game in the queue, so every line has to match something.
 fn read_shipped(pasted: Str, catalog: Catalog, edit problems: List<Problem>) -> List<Size> {
+  claim every file in result { file < catalog.keys.size }
+  claim every file, key in catalog.keys {
+    result.has(file)
+      == any line in lines_of(:shipped, pasted) { covers(paths.key(unquote(line.text)), key) }
+  }
+
+  claim every line in lines_of(:shipped, pasted) {
+    has_error(problems) or any key in catalog.keys { covers(paths.key(unquote(line.text)), key) }
+  }
+
+  claim has_error(problems) or not result.is_empty()
+  claim (old problems).is_prefix_of(problems)
+
   lines = lines_of(:shipped, pasted)
   if lines.is_empty() {
     problems.push(
@@ -48,12 +128,18 @@ fn read_shipped(pasted: Str, catalog: Catalog, edit problems: List<Problem>) -> 
   }
 
   var shipped = List<Size>()
-  for line in lines {
-    files = catalog.covered_by(sources.unquote(line.text))
+  for at, line in lines {
+    invariant every done in 0..at {
+      has_error(problems)
+        or any key in catalog.keys { covers(paths.key(unquote(lines[done].text)), key) }
+    }
+
+    files = catalog.covered_by(unquote(line.text))
     if files.is_empty() {
       problems.push(line.error("Nothing in the file list matches {line.text}."))
     }
 
+    prove has_error(problems) or covers(paths.key(unquote(line.text)), catalog.keys[files[0]])
     shipped.extend(files)
   }
 

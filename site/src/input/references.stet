@@ -1,7 +1,8 @@
 // Reads the references, of which each line has a file and then the files that it uses.
 import ../rules/links { Reference }
+import ../rules/paths
 import ./catalog { Catalog }
-import ./sources { Line, Problem, lines_of, unquote }
+import ./sources { Line, Problem, has_error, lines_of, unquote }
 
 const list_separators = ascii_set(",\t")
 
@@ -9,9 +10,61 @@ const list_separators = ascii_set(",\t")
 // says that it's unused, so they have to stay.
 pub data Found { between: Set<Reference> = Set(), from_outside: List<Size> = [] }
 
+// A name may be from the project's top or from its user's folder.
+spec fn could_mean(name: Str, source: Str, key: Text) -> Bool {
+  key == paths.key(name) or key == paths.key(beside(source, name))
+}
+
+// One of the names in `used` could mean the file with this key.
+pub spec fn names(used: Str, source: Str, key: Text) -> Bool {
+  any piece in used.split_in(list_separators) { could_mean(unquote(piece), source, key) }
+}
+
+// Each file that's named is used by each with the key `user`, or from outside if there's none.
+pub spec fn Found.has_uses(self, keys: [Text], user: Text, source: Str, used: Str) -> Bool {
+  every to in 0..keys.size {
+    if names(used, source, keys[to]) {
+      (keys.has(user) or @from_outside.has(to)) and every from in 0..keys.size {
+        if keys[from] == user { @between.has(Reference { from, to }) }
+      }
+    }
+  }
+}
+
+spec fn Found.is_among(self, file_count: Size) -> Bool {
+  (every file in @from_outside { file < file_count })
+    and every reference in @between { reference.from < file_count and reference.to < file_count }
+}
+
 pub fn read(pasted: Str, catalog: Catalog, edit problems: List<Problem>) -> Found {
+  claim every line in lines_of(:references, pasted) {
+    if split(line.text) is some((source, used)) {
+      result.has_uses(catalog.keys, paths.key(source), source, used)
+    }
+  }
+
+  claim every line in lines_of(:references, pasted) {
+    if split(line.text) is none { has_error(problems) }
+  }
+
+  claim result.is_among(catalog.keys.size)
+  claim (old problems).is_prefix_of(problems)
+
   var found = Found {}
-  for line in lines_of(:references, pasted) {
+  lines = lines_of(:references, pasted)
+  for at, line in lines {
+    invariant every done in 0..at {
+      if split(lines[done].text) is some((source, used)) {
+        found.has_uses(catalog.keys, paths.key(source), source, used)
+      }
+    }
+
+    invariant every done in 0..at {
+      if split(lines[done].text) is none { has_error(problems) }
+    }
+
+    invariant found.is_among(catalog.keys.size) and (old problems).is_prefix_of(problems)
+
     (source, used) = split(line.text) else {
       problems.push(line.error("Write a file and what it uses, as in “a.scene -> b.png, c.png”."))
       continue
@@ -23,18 +76,36 @@ pub fn read(pasted: Str, catalog: Catalog, edit problems: List<Problem>) -> Foun
       problems.push(
         line.warning("{source} isn't in the file list, so what it uses counts as shipped.")
       )
-      found.from_outside.extend(targets)
     }
 
-    for from in users {
-      for to in targets { found.between.add(Reference { from, to }) }
-    }
+    prove users.is_empty() or catalog.keys[users[0]] == paths.key(source)
+    found.add(users, targets)
+    prove found.has_uses(catalog.keys, paths.key(source), source, used)
   }
 
   found
 }
 
-fn split(written: Str) -> (Str, Str)? {
+fn Found.add(edit self, users: [Size], targets: [Size]) {
+  claim every file: Size {
+    @from_outside.has(file)
+      == ((old @from_outside).has(file) or (users.is_empty() and targets.has(file)))
+  }
+
+  claim every reference: Reference {
+    @between.has(reference)
+      == ((old @between).has(reference)
+        or (users.has(reference.from) and targets.has(reference.to)))
+  }
+
+  if users.is_empty() { @from_outside.extend(targets) }
+  for from in users {
+    for to in targets { @between.add(Reference { from, to }) }
+  }
+}
+
+// Gives the user, and the text that names what it uses.
+pub fn split(written: Str) -> (Str, Str)? {
   line = unquote(written)
 
   // A separator that's inside the first name's quotes is part of that name.
@@ -54,24 +125,48 @@ fn find_targets(
   line: Line,
   edit problems: List<Problem>,
 ) -> List<Size> {
+  claim every file, key in catalog.keys {
+    if names(used, source, key) { result.has(file) }
+  }
+
+  claim every file in result { file < catalog.keys.size }
+  claim (old problems).is_prefix_of(problems)
+
   pieces = used.split_in(list_separators)
   var targets = List<Size>(), found_until: Size = 0
   for start, piece in pieces {
-    for end in start + 1..=min(start + 1 + catalog.most_commas_after(piece), pieces.size) {
-      files = resolve(unquote(pieces[start..end].join(",")), source, catalog)
-      if not files.is_empty() { found_until = max(found_until, end) }
-      targets.extend(files)
+    invariant every done in pieces[..start] {
+      every file, key in catalog.keys {
+        if could_mean(unquote(done), source, key) { targets.has(file) }
+      }
     }
 
-    if found_until <= start and unquote(piece) != "" {
-      problems.push(line.warning("{unquote(piece)} isn't in the file list."))
+    name = unquote(piece)
+    files = resolve(name, source, catalog)
+    targets.extend(files)
+    spec before = targets
+    for last in start + 1..min(start + 1 + catalog.most_commas_after(piece), pieces.size) {
+      invariant before.is_prefix_of(targets)
+
+      longer = resolve(unquote(pieces[start..=last].join(",")), source, catalog)
+      if not longer.is_empty() { found_until = max(found_until, last + 1) }
+      targets.extend(longer)
+    }
+
+    if files.is_empty() and found_until <= start and name != "" {
+      problems.push(line.warning("{name} isn't in the file list."))
     }
   }
 
   targets
 }
 
-// A name may be from the project's top or from its user's folder. If both fit, both files count.
+// If a name fits from both places, both files count.
 fn resolve(name: Str, source: Str, catalog: Catalog) -> List<Size> {
-  catalog.named(name) + catalog.named("{source}/../{name}")
+  claim every file, key in catalog.keys { result.has(file) == could_mean(name, source, key) }
+  claim every file in result { file < catalog.keys.size }
+
+  catalog.named(name) + catalog.named(beside(source, name))
 }
+
+fn beside(source: Str, name: Str) -> Text { "{source}/../{name}" }

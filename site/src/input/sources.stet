@@ -27,6 +27,10 @@ pub type Severity = error | warning
 // `line` is none if the problem is with the part as a whole.
 pub data Problem { part: Part, line: Size?, severity: Severity, message: Text }
 
+pub spec fn has_error(problems: [Problem]) -> Bool {
+  any problem in problems { problem.severity == :error }
+}
+
 pub data Line { part: Part, number: Size, text: Str }
 
 pub fn Line.error(self, message: Str) -> Problem {
@@ -39,6 +43,12 @@ pub fn Line.warning(self, message: Str) -> Problem {
 
 // Leaves out blank lines and comments. A comment's # has a space after it, unlike one in a name.
 pub fn lines_of(part: Part, pasted: Str) -> List<Line> {
+  claim result.map(line => line.text)
+    == pasted.trim_prefix("\u{feff}")
+      .lines()
+      .map(whole => whole.trim())
+      .filter(text => not (text == "" or text == "#" or text.starts_with("# ")))
+
   var lines = List<Line>()
   for at, whole in pasted.trim_prefix("\u{feff}").lines() {
     text = whole.trim()

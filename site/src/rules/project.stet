@@ -33,6 +33,9 @@ pub fn Project.new(
   take patterns: List<Pattern>,
 ) -> Project {
   require links.file_count() == assets.size
+  claim result.assets == old assets
+    and result.links == old links
+    and result.patterns == old patterns
 
   matches = assets.map(asset => matching(patterns, asset.path))
   Project { order: Order(links), assets, links, patterns, matches }
