@@ -1,7 +1,7 @@
 // Reads the file list, which has a path and a size on each line.
 import settings
 import ../rules/paths
-import ../rules/project { Asset }
+import ../rules/project { Asset, have_usable_paths }
 import ./sources { Line, Problem, lines_of, unquote }
 
 const separators = ascii_set(" \t,")
@@ -11,6 +11,11 @@ const digits = ascii_set("0123456789")
 const max_total_bytes = 1_000_000_000_000_000
 
 pub fn read(pasted: Str, edit problems: List<Problem>) -> List<Asset> {
+  claim have_usable_paths(result)
+
+  // Each line gives a file, or else is pointed out.
+  claim result.size + problems.size == (old problems).size + lines_of(:files, pasted).size
+
   lines = lines_of(:files, pasted)
   entries = read_entries(lines)
 
@@ -37,8 +42,14 @@ pub fn read(pasted: Str, edit problems: List<Problem>) -> List<Asset> {
   assets
 }
 
+spec fn is_one_line(entry: Asset?) -> Bool {
+  if entry is some(asset) { not asset.path.has('\n') }
+}
+
 // A line such as "2019 take 2" reads either way, so the whole list decides which end has the sizes.
 fn read_entries(lines: [Line]) -> List<Asset?> {
+  claim every entry in result { is_one_line(entry) }
+
   sizes_last = lines.map(line => read_size_last(line.text))
   if not sizes_last.has(none) { return sizes_last }
   sizes_first = lines.map(line => read_size_first(line.text))
@@ -50,6 +61,8 @@ fn read_entries(lines: [Line]) -> List<Asset?> {
 }
 
 fn read_size_last(text: Str) -> Asset? {
+  claim is_one_line(result)
+
   // The earliest split gives the longest size, so "2.4 MB" and "1,024" are read whole.
   for at in 0..text.size {
     if separators.has(text[at]) and read_size(text[at + 1..]) is some(bytes) {
@@ -66,6 +79,8 @@ fn is_decimal_comma(text: Str, at: Size) -> Bool {
 }
 
 fn read_size_first(text: Str) -> Asset? {
+  claim is_one_line(result)
+
   // A tab ends the size, so a file called "b side.ogg" doesn't lose its first word to it.
   for at in reverse 0..min((text.find('\t') else text.size) + 1, text.size) {
     if separators.has(text[at]) and read_size(text[..at]) is some(bytes) {
@@ -85,6 +100,8 @@ fn read_size(field: Str) -> Size? {
 }
 
 fn asset_of(field: Str, bytes: Size) -> Asset? {
+  claim is_one_line(result)
+
   path = unquote(field.trim_chars(separators))
   if path.is_empty() or path.bytes.any(byte => byte < ' ') { return none }
   Asset { path: paths.tidy(path), bytes }

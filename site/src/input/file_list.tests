@@ -49,3 +49,33 @@ test "folders and repeated files would count bytes twice, so they're left out" {
   expect read(pasted, edit problems) == [Asset { path: "art/old/a.png", bytes: 5 }]
   expect complaints(pasted) == ["warning 2", "warning 3", "warning 4", "warning 5"]
 }
+
+const words: List<Text> = ["a", "2", "300", "b", "MB", "1,024", "é", "#x", "-", "it's", "x.png"]
+
+type Word = Int where 0 <= it < words.size
+type Name = List<Word> where 1 <= it.size <= 3
+type Entry { folder: Name?, name: Name, bytes: u32 }
+type Layout = find | spaces | tab | csv
+
+fn spell(name: Name) -> Text { name.map(at => words[at]).join(" ") }
+
+test "a list reads back as it was written, though its names look like sizes" (
+  drawn: List<Entry>,
+  layout: Layout,
+) {
+  var expected = List<(Text, Size)>(), pasted = ""
+  for entry in drawn {
+    folder = entry.folder.map(name => "{spell(name)}.d/") else ""
+    (path, bytes) = ("{folder}{spell(entry.name)}", Size(entry.bytes))
+    if expected.any(it => it.0 == path) { continue }
+    expected.push((path, bytes))
+    pasted.add(match layout {
+      :find => "{bytes}\t./{path}\n"
+      :spaces => "{path}   {bytes}\n"
+      :tab => "{path}\t{bytes} B\r\n"
+      :csv => "\"{path}\",\"{bytes.with_commas()}\"\r\n"
+    })
+  }
+
+  expect entries(pasted) == expected
+}

@@ -106,6 +106,12 @@ fn Found.add(edit self, users: [Size], targets: [Size]) {
 
 // Gives the user, and the text that names what it uses.
 pub fn split(written: Str) -> (Str, Str)? {
+  claim if written == written.trim()
+      and not written.has('"')
+      and written.cut_text("->") is (user, some(named)) {
+    result is none or result == some((user.trim(), named.trim()))
+  }
+
   line = unquote(written)
 
   // A separator that's inside the first name's quotes is part of that name.

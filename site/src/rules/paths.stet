@@ -4,9 +4,20 @@ import unicode
 
 // Writes a path with forward slashes, and without Godot's "res://" or steps such as "./".
 pub fn tidy(path: Str) -> Text {
+  claim if not path.has('\n') { not result.has('\n') }
+
   slashed = path.trim_prefix("res://").replace(`\`, "/")
+  prove if not path.has('\n') { not slashed.has('\n') }
   var parts = List<Str>()
   for part in slashed.split('/') {
+    invariant if not path.has('\n') {
+      every it in _rest.remaining() { not it.has('\n') }
+    }
+
+    invariant if not path.has('\n') {
+      every it in parts { not it.has('\n') }
+    }
+
     if part == ".." and parts.last() is some(parent) and parent != ".." {
       _ = parts.pop()
     } else if part != "" and part != "." {
@@ -14,6 +25,7 @@ pub fn tidy(path: Str) -> Text {
     }
   }
 
+  prove if not path.has('\n') { not parts.join("/").has('\n') }
   if slashed.starts_with("/") { "/{parts.join("/")}" } else { parts.join("/") }
 }
 
@@ -35,6 +47,7 @@ pub spec fn has_folders_of(folders: Set<Text>, path: [u8]) -> Bool {
 
 // Every folder that these files are in, without its last slash. The top one has an empty path.
 pub fn folders_of(file_paths: [Text]) -> Set<Text> {
+  claim result.has("")
   claim every path in file_paths { has_folders_of(result, path) }
 
   var folders = Set<Text>.of([""])

@@ -7,6 +7,16 @@ import ./wildcards { fits }
 
 pub data Asset { path: Text, bytes: Size, is_shipped: Bool = false }
 
+// Decisions and scripts name a file by its path, so a path mustn't stand for two. Nor may it have a
+// line break, which would end a script's comment and run the rest of the name.
+pub spec fn have_usable_paths(assets: [Asset]) -> Bool {
+  every later in 0..assets.size {
+    assets[later].path != ""
+      and not assets[later].path.has('\n')
+      and every earlier in 0..later { assets[earlier].path != assets[later].path }
+  }
+}
+
 pub type Project {
   pub readonly assets: List<Asset>,
   pub readonly links: Links,
@@ -16,6 +26,7 @@ pub type Project {
   pub readonly matches: List<List<Size>>,
 }
   claim @links.file_count() == @assets.size and @order.is_safe(@links)
+  claim have_usable_paths(@assets)
   claim @matches.size == @assets.size
   claim every file in 0..@assets.size {
     @matches[file].is_empty() != is_matched(@patterns, @assets[file].path)
@@ -33,6 +44,7 @@ pub fn Project.new(
   take patterns: List<Pattern>,
 ) -> Project {
   require links.file_count() == assets.size
+  proved require have_usable_paths(assets)
   claim result.assets == old assets
     and result.links == old links
     and result.patterns == old patterns
