@@ -58,6 +58,36 @@ pub spec fn Links.is_chain(self, chain: [Size]) -> Bool {
     and (every at in 1..chain.size { @targets[chain[at - 1]].has(chain[at]) })
 }
 
+// Any closed set that has `from` has `to` too, so it's the same file or a chain leads there.
+pub spec fn Links.reaches(self, from: Int, to: Int) -> Bool {
+  opaque
+
+  0 <= from < @file_count() and 0 <= to < @file_count() and every set: List<Bool> {
+    if @is_closed(set) and set[from] { set[to] }
+  }
+}
+
+pub spec fn Links.are_in_circle(self, one: Int, other: Int) -> Bool {
+  @reaches(one, other) and @reaches(other, one)
+}
+
+pub proof fn reaches_itself(links: Links, file: Size) {
+  require file < links.file_count()
+  claim links.reaches(file, file)
+}
+
+pub proof fn reaches_its_target(links: Links, from: Size, to: Size) {
+  require from < links.file_count() and links.targets[from].has(to)
+  claim links.reaches(from, to)
+}
+
+pub proof fn reaches_through(links: Links, from: Int, via: Int, to: Int) {
+  require links.reaches(from, via) and links.reaches(via, to)
+
+  about links.reaches(from, via), links.reaches(via, to)
+  claim links.reaches(from, to)
+}
+
 // Any closed set that has the starts has these files too, so the starts lead to each of them.
 pub spec fn Links.leads_to(self, starts: [Bool], files: [Bool]) -> Bool {
   every set: List<Bool> {

@@ -1,6 +1,6 @@
 // The order in which files can be removed without breaking a reference on the way.
-import graph
-import ./links { Links }
+import ./links { Links, reaches_its_target, reaches_itself }
+import ./search { Search }
 
 // Files that refer to each other in a circle share a rank, and any other file has its own.
 pub type Order { pub readonly files: List<Size>, pub readonly ranks: List<Size> }
@@ -20,10 +20,19 @@ pub spec fn follows_its_sources(links: Links, ranks: [Size], file: Size) -> Bool
   every from in links.sources[file] { ranks[from] <= ranks[file] }
 }
 
-pub fn Order.new(links: Links) -> Order {
-  claim result.is_safe(links)
+// Files share a rank only if each leads to the other.
+pub spec fn ranks_are_circles(links: Links, ranks: [Size]) -> Bool {
+  every from in 0..ranks.size {
+    every to in 0..ranks.size {
+      if ranks[from] == ranks[to] { links.reaches(from, to) }
+    }
+  }
+}
 
-  ranks = rank_files(links, reverse_postorder(links))
+pub fn Order.new(links: Links) -> Order {
+  claim result.is_safe(links) and ranks_are_circles(links, result.ranks)
+
+  ranks = rank_files(links, Search(links))
   var files: List<Size> = List.filled_by(ranks.size, file => file)
 
   // A circle's busiest file goes first, since a cluster is named after its first file.
@@ -31,29 +40,26 @@ pub fn Order.new(links: Links) -> Order {
   Order { files, ranks }
 }
 
-// The search starts at the files that nothing refers to, which keeps each level's files together.
-fn reverse_postorder(links: Links) -> List<Size> {
-  references = graph.Graph.of(links.targets, (edges, targets) => {
-    for to in reverse targets { edges.add(to) }
-  })
-
-  starts = List
-    .filled_by(links.file_count(), file => Int(file))
-    .sorted_by(file => (not links.sources[file].is_empty(), -file))
-
-  // allow(slow-guard): It's one pass over the files, each time that a project is read.
-  references.postorder(starts).reversed().map(file => Size(file))
-}
-
 // Each turn ranks a file, along with all that lead to it and have no rank yet. That's safe however
 // the turns are chosen. In reverse postorder it's Kosaraju's algorithm, so a rank is just a circle.
-fn rank_files(links: Links, turns: [Size]) -> List<Size> {
+fn rank_files(links: Links, search: Search) -> List<Size> {
+  proved require search.is_complete(links)
   claim result.size == links.file_count()
   claim every file in 0..result.size { follows_its_sources(links, result, file) }
+  claim ranks_are_circles(links, result)
 
-  unranked = turns.size
+  unranked = search.finished.size
   var ranks: List<Size> = List.filled(links.file_count(), unranked)
-  for rank, first in turns {
+  for rank in 0..unranked {
+    invariant every at in unranked - rank..unranked { ranks[search.finished[at]] != unranked }
+    invariant every file in 0..ranks.size {
+      ranks[file] == unranked
+        or (ranks[file] < rank
+          and links.are_in_circle(file, search.finished[unranked - 1 - ranks[file]]))
+    }
+
+    first = search.finished[unranked - 1 - rank]
+    proof reaches_itself(links, first)
     var pending: List<Size> = [first]
     while pending.pop() is some(file) {
       invariant every other in 0..ranks.size { ranks[other] <= rank or ranks[other] == unranked }
@@ -63,7 +69,32 @@ fn rank_files(links: Links, turns: [Size]) -> List<Size> {
         }
       }
 
+      invariant every at in unranked - rank..unranked { ranks[search.finished[at]] != unranked }
+      invariant ranks[first] != unranked or pending.has(first)
+      invariant every other in 0..ranks.size {
+        ranks[other] == unranked
+          or links.are_in_circle(other, search.finished[unranked - 1 - ranks[other]])
+      }
+
+      invariant every other in pending {
+        other < ranks.size
+          and (ranks[other] != unranked
+            or (links.are_in_circle(other, first)
+              and search.entered[first] <= search.entered[other]))
+      }
+
       if ranks[file] != unranked { continue }
+
+      // A user with no rank finished no later than `first`, and after the search came to this file.
+      // So the search came to it by way of `first`.
+      prove every from in links.sources[file] {
+        if ranks[from] == unranked {
+          links.are_in_circle(from, first) and search.entered[first] <= search.entered[from]
+        }
+      } by {
+        reaches_its_target(links, from, file)
+      }
+
       ranks[file] = rank
       pending.extend(links.sources[file])
     }

@@ -1,6 +1,6 @@
 // What's known about a game's files before anyone has decided anything.
 import ./links { Links }
-import ./order { Order }
+import ./order { Order, ranks_are_circles }
 import ./paths
 import ./patterns { Pattern, Subject }
 import ./wildcards { fits }
@@ -26,6 +26,7 @@ pub type Project {
   pub readonly matches: List<List<Size>>,
 }
   claim @links.file_count() == @assets.size and @order.is_safe(@links)
+  claim ranks_are_circles(@links, @order.ranks)
   claim have_usable_paths(@assets)
   claim @matches.size == @assets.size
   claim every file in 0..@assets.size {
