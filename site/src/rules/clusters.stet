@@ -1,6 +1,6 @@
 // The queue of leftover clusters.
 import ./fates { Fate, are_consistent }
-import ./holders { Holder }
+import ./holders { Holder, is_lead }
 import ./project { Project }
 
 // A lead, and the leftovers that no other lead reaches. The files are in a safe order for removal.
@@ -28,11 +28,32 @@ pub spec fn share_no_file(clusters: [Cluster]) -> Bool {
   }
 }
 
+// The lead is in the cluster, and leads to all the rest. So two clusters are never shown as one.
+pub spec fn hangs_together(project: Project, cluster: Cluster) -> Bool {
+  cluster.files.has(cluster.lead)
+    and every file in cluster.files { project.links.reaches(cluster.lead, file) }
+}
+
+// The file is in a cluster, or else two clusters lead to it.
+pub spec fn is_queued_or_shared(project: Project, clusters: [Cluster], file: Size) -> Bool {
+  any one in clusters {
+    one.files.has(file)
+      or (project.links.reaches(one.lead, file) and any other in clusters {
+        other.lead != one.lead and project.links.reaches(other.lead, file)
+      })
+  }
+}
+
 pub fn queue(project: Project, fates: [Fate]) -> List<Cluster> {
   proved require are_consistent(project, fates)
   claim every cluster in result { can_go(project, fates, cluster.files) }
   claim every cluster in result { counts_each_file_once(project, cluster) }
   claim share_no_file(result)
+  claim every cluster in result { hangs_together(project, cluster) }
+  claim every file, fate in fates {
+    if fate == :leftover { is_queued_or_shared(project, result, file) }
+  }
+
   claim every at in 1..result.size { result[at - 1].bytes >= result[at].bytes }
 
   held_by = holders.find(project, fates)
@@ -48,6 +69,12 @@ pub fn queue(project: Project, fates: [Fate]) -> List<Cluster> {
     }
 
     invariant share_no_file(clusters)
+    invariant every cluster in clusters { hangs_together(project, cluster) }
+    invariant every done in 0..lead {
+      if is_lead(held_by, done) {
+        any cluster in clusters { cluster.lead == done }
+      }
+    }
 
     if not files.is_empty() {
       clusters.push(Cluster { lead, files, bytes: project.bytes(files) })
@@ -65,6 +92,7 @@ spec fn held_only_by(lead: Size, files: [Size], held_by: [Holder]) -> [Size] {
 // For each file, the files that it alone holds.
 fn group(files: [Size], held_by: [Holder]) -> List<List<Size>> {
   proved require every file in files { file < held_by.size }
+  claim result.size == held_by.size
   claim every lead in 0..result.size { result[lead] == held_only_by(lead, files, held_by) }
 
   var groups = List.filled(held_by.size, List<Size>())

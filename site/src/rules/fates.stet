@@ -32,6 +32,21 @@ pub fn decide(project: Project, choices: [Choice]) -> List<Fate> {
     if result[file] == :deleted { choices[file] == :delete }
   }
 
+  // Nothing is protected without a reason, and a deletion is only refused for one.
+  claim every file in 0..result.size {
+    result[file].is_protected() == any from in 0..result.size {
+      (project.assets[from].is_shipped or choices[from] == :keep)
+        and project.links.reaches(from, file)
+    }
+  }
+
+  claim every file in 0..result.size {
+    (result[file] == :deleted)
+      == (not result[file].is_protected() and every from in 0..result.size {
+        if project.links.reaches(from, file) { choices[from] == :delete }
+      })
+  }
+
   links = project.links
   count = choices.size
   is_in_game = links.reach(project.assets.map(asset => asset.is_shipped))

@@ -1,6 +1,8 @@
 // Which cluster holds each leftover file. A cluster starts at its lead, which is a file that
 // nothing refers to, or one of a circle that nothing else refers to.
-import ./fates { Fate }
+import ./fates { Fate, are_consistent }
+import ./links { Links, reaches_its_target, reaches_itself, stays_within }
+import ./order { rank_follows_chain }
 import ./project { Project }
 
 pub type Holder = nobody | only(lead: Size) | several
@@ -26,9 +28,51 @@ pub spec fn are_settled(project: Project, fates: [Fate], holders: [Holder]) -> B
     }
 }
 
+pub spec fn is_lead(holders: [Holder], file: Int) -> Bool {
+  0 <= file < holders.size and holders[file] is :only(lead) and lead == file
+}
+
+// The lead that `holder` names does reach the file, and `several` means that two leads do.
+pub spec fn is_true_of(links: Links, holders: [Holder], holder: Holder, file: Size) -> Bool {
+  match holder {
+    :nobody => true
+    :only(lead) => is_lead(holders, lead) and links.reaches(lead, file)
+    :several => any one in 0..holders.size {
+      is_lead(holders, one) and links.reaches(one, file) and any other in 0..holders.size {
+        other != one and is_lead(holders, other) and links.reaches(other, file)
+      }
+    }
+  }
+}
+
+pub spec fn are_true(links: Links, holders: [Holder]) -> Bool {
+  every file, holder in holders { is_true_of(links, holders, holder, file) }
+}
+
+// All that a held file leads to is held too, unless it's protected.
+proof fn holding_follows_chain(
+  project: Project,
+  fates: [Fate],
+  holders: [Holder],
+  from: Size,
+  to: Size,
+) {
+  require are_consistent(project, fates) and are_settled(project, fates, holders)
+  require project.links.reaches(from, to) and holders[from] != :nobody
+  claim holders[to] != :nobody or fates[to].is_protected()
+
+  stays_within(
+    project.links,
+    range_list(0, fates.size).map(file => holders[file] != :nobody or fates[file].is_protected()),
+    from,
+    to,
+  )
+}
+
 pub fn find(project: Project, fates: [Fate]) -> List<Holder> {
   require fates.size == project.file_count()
-  claim are_settled(project, fates, result)
+  proved require are_consistent(project, fates)
+  claim are_settled(project, fates, result) and are_true(project.links, result)
   claim every file in project.order.files {
     if fates[file] == :leftover { result[file] != :nobody }
   }
@@ -36,8 +80,29 @@ pub fn find(project: Project, fates: [Fate]) -> List<Holder> {
   var holders = List.filled(fates.size, Holder.nobody)
 
   // In this order, a file that no earlier cluster has reached can only be a lead.
-  for file in project.order.files {
+  for at, file in project.order.files {
+    invariant are_settled(project, fates, holders) and are_true(project.links, holders)
+    invariant every lead in 0..holders.size {
+      if is_lead(holders, lead) {
+        any done in 0..at { project.order.files[done] == lead }
+      }
+    }
+
     if fates[file] == :leftover and holders[file] == :nobody {
+      prove every lead in 0..holders.size {
+        if is_lead(holders, lead) {
+          not project.links.reaches(lead, file) and not project.links.reaches(file, lead)
+        }
+      } by {
+        if project.links.reaches(lead, file) {
+          holding_follows_chain(project, fates, holders, lead, file)
+        }
+
+        if project.links.reaches(file, lead) {
+          rank_follows_chain(project.order, project.links, file, lead)
+        }
+      }
+
       spread(project, fates, edit holders, file)
     }
   }
@@ -49,11 +114,24 @@ pub fn find(project: Project, fates: [Fate]) -> List<Holder> {
 fn spread(project: Project, fates: [Fate], edit holders: List<Holder>, lead: Size) {
   proved require fates.size == project.file_count() and are_settled(project, fates, holders)
   proved require lead < fates.size and fates[lead] == :leftover
-  claim are_settled(project, fates, holders) and holders[lead] != :nobody
+  proved require are_true(project.links, holders) and holders[lead] == :nobody
+  proved require every other in 0..holders.size {
+    if is_lead(holders, other) {
+      not project.links.reaches(other, lead) and not project.links.reaches(lead, other)
+    }
+  }
+
+  claim are_settled(project, fates, holders) and are_true(project.links, holders)
+  claim every file in 0..fates.size {
+    is_lead(holders, file) == (is_lead(old holders, file) or file == lead)
+  }
+
   claim every file in 0..fates.size {
     if (old holders)[file] != :nobody { holders[file] != :nobody }
   }
 
+  spec with_lead = holders.with_item_at(lead, :only(lead))
+  proof reaches_itself(project.links, lead)
   var pending: List<(Size, Holder)> = [(lead, :only(lead))]
   while pending.pop() is some((file, offered)) {
     invariant holders.size == fates.size
@@ -64,8 +142,29 @@ fn spread(project: Project, fates: [Fate], edit holders: List<Holder>, lead: Siz
       }
     }
 
+    invariant every other in 0..fates.size {
+      if is_lead(with_lead, other) {
+        is_lead(holders, other) or (other == lead and holders[lead] == :nobody)
+      }
+    }
+
+    invariant every other, holder in holders { is_true_of(project.links, with_lead, holder, other) }
+    invariant every offer in pending {
+      offer.0 < fates.size
+        and project.links.reaches(lead, offer.0)
+        and offer.1 != :nobody
+        and is_true_of(project.links, with_lead, offer.1, offer.0)
+    }
+
     joined = join(holders[file], offered)
     if fates[file] != :leftover or joined == holders[file] { continue }
+    prove is_true_of(project.links, with_lead, joined, file)
+    prove every to in project.links.targets[file] {
+      project.links.reaches(lead, to) and is_true_of(project.links, with_lead, joined, to)
+    } by {
+      reaches_its_target(project.links, file, to)
+    }
+
     holders[file] = joined
     pending.append(project.links.targets[file].map(to => (to, joined)))
   }

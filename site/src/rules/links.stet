@@ -81,6 +81,11 @@ pub proof fn reaches_its_target(links: Links, from: Size, to: Size) {
   claim links.reaches(from, to)
 }
 
+pub proof fn stays_within(links: Links, set: [Bool], from: Int, to: Int) {
+  require links.is_closed(set) and links.reaches(from, to)
+  claim 0 <= from < set.size and 0 <= to < set.size and if set[from] { set[to] }
+}
+
 pub proof fn reaches_through(links: Links, from: Int, via: Int, to: Int) {
   require links.reaches(from, via) and links.reaches(via, to)
 
@@ -103,6 +108,9 @@ spec fn Links.has_targets_in(self, file: Size, set: [Bool]) -> Bool {
 pub fn Links.reach(self, starts: [Bool]) -> List<Bool> {
   require starts.size == @file_count()
   claim is_within(starts, result) and @is_closed(result) and @leads_to(starts, result)
+  claim every file in 0..result.size {
+    result[file] == any start in 0..starts.size { starts[start] and @reaches(start, file) }
+  }
 
   var is_reached: List<Bool> = starts, pending = List<Size>()
   for file in 0..starts.size {
@@ -112,6 +120,12 @@ pub fn Links.reach(self, starts: [Bool]) -> List<Bool> {
   while pending.pop() is some(from) {
     // Nothing is marked that the starts don't lead to.
     invariant is_within(starts, is_reached) and @leads_to(starts, is_reached)
+    invariant every file in 0..starts.size {
+      if is_reached[file] {
+        starts[file] or any start in 0..starts.size { starts[start] and @reaches(start, file) }
+      }
+    }
+
     invariant every file in pending { file < starts.size and is_reached[file] }
     invariant every file in 0..starts.size {
       if is_reached[file] { pending.has(file) or @has_targets_in(file, is_reached) }
@@ -126,10 +140,12 @@ pub fn Links.reach(self, starts: [Bool]) -> List<Bool> {
       }
 
       if is_reached[to] { continue }
+      proof reaches_its_target(self, from, to)
       is_reached[to] = true
       pending.push(to)
     }
   }
 
+  prove every file in 0..starts.size { @reaches(file, file) } by { reaches_itself(self, file) }
   is_reached
 }

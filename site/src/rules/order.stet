@@ -1,5 +1,5 @@
 // The order in which files can be removed without breaking a reference on the way.
-import ./links { Links, reaches_its_target, reaches_itself }
+import ./links { Links, reaches_its_target, reaches_itself, stays_within }
 import ./search { Search }
 
 // Files that refer to each other in a circle share a rank, and any other file has its own.
@@ -27,6 +27,14 @@ pub spec fn ranks_are_circles(links: Links, ranks: [Size]) -> Bool {
       if ranks[from] == ranks[to] { links.reaches(from, to) }
     }
   }
+}
+
+// Ranks never fall along a chain of references, so a circle has just one.
+pub proof fn rank_follows_chain(order: Order, links: Links, from: Size, to: Size) {
+  require order.is_safe(links) and links.reaches(from, to)
+  claim order.ranks[from] <= order.ranks[to]
+
+  stays_within(links, order.ranks.map(rank => rank >= order.ranks[from]), from, to)
 }
 
 pub fn Order.new(links: Links) -> Order {

@@ -1,5 +1,7 @@
 // Where a cleanup has got to. The page draws all its lists and totals from one of these.
-import ./clusters { Cluster, can_go, counts_each_file_once, share_no_file }
+import ./clusters {
+  Cluster, can_go, counts_each_file_once, hangs_together, is_queued_or_shared, share_no_file,
+}
 import ./decisions { Decisions }
 import ./fates { Fate, chain_is_protected, decide }
 import ./project { Project }
@@ -21,10 +23,17 @@ pub type Review {
   // For each file, the position in the queue of the cluster that has it.
   pub readonly places: List<Size?>,
 }
+  claim @places.size == @fates.size
 
 spec fn starts_at_shipped_or_kept(project: Project, decisions: Decisions, chain: [Size]) -> Bool {
   project.links.is_chain(chain)
     and (project.assets[chain[0]].is_shipped or decisions.kept.has(project.assets[chain[0]].path))
+}
+
+pub spec fn is_in_use(project: Project, decisions: Decisions, file: Size) -> Bool {
+  any from, asset in project.assets {
+    (asset.is_shipped or decisions.kept.has(asset.path)) and project.links.reaches(from, file)
+  }
 }
 
 spec fn Review.spares(self, file: Size) -> Bool {
@@ -47,6 +56,19 @@ pub fn Review.new(project: Project, decisions: Decisions) -> Review {
     if starts_at_shipped_or_kept(project, decisions, chain) { result.spares(chain[chain.size - 1]) }
   }
 
+  // Every other file is on the removal list, in a cluster, or shared by two. So the queue is only
+  // empty when the work is done, and a cluster has all that it alone holds.
+  claim every file in 0..project.file_count() {
+    is_in_use(project, decisions, file)
+      or result.removals.has(file)
+      or is_queued_or_shared(project, result.queue, file)
+  }
+
+  claim every cluster in result.queue { hangs_together(project, cluster) }
+  claim every file, fate in result.fates {
+    fate.is_protected() == is_in_use(project, decisions, file)
+  }
+
   // Each cluster shows space that only it holds, and the largest comes first.
   claim every cluster in result.queue { can_go(project, result.fates, cluster.files) }
   claim every at in 1..result.queue.size { result.queue[at - 1].bytes >= result.queue[at].bytes }
@@ -61,6 +83,27 @@ pub fn Review.new(project: Project, decisions: Decisions) -> Review {
   claim every file in result.removals { decisions.deleted.has(project.assets[file].path) }
   claim every file, fate in result.fates { result.removals.has(file) == (fate == :deleted) }
   claim breaks_no_reference(project, result.removals)
+
+  // A deletion goes ahead if the file isn't in use, and all that lead to it were chosen too.
+  claim every file in 0..project.file_count() {
+    result.removals.has(file)
+      or is_in_use(project, decisions, file)
+      or any from, asset in project.assets {
+        project.links.reaches(from, file) and not decisions.deleted.has(asset.path)
+      }
+  }
+
+  // A file's standing says where it really is.
+  claim result.fates.size == project.file_count()
+  claim every file in 0..project.file_count() {
+    (result.standing(file) == :queued) == any cluster in result.queue { cluster.files.has(file) }
+  }
+
+  claim every file, found in result.places {
+    if found is some(place) {
+      place < result.queue.size and result.queue[place].files.has(file)
+    }
+  }
 
   decided = decide(project, decisions.choices(project))
   prove every chain: List<Size> {
@@ -78,6 +121,15 @@ pub fn Review.new(project: Project, decisions: Decisions) -> Review {
 }
 
 fn find_places(queue: [Cluster], file_count: Size) -> List<Size?> {
+  claim result.size == file_count
+  claim every file, found in result {
+    if found is some(place) {
+      place < queue.size and queue[place].files.has(file)
+    } else {
+      every cluster in queue { not cluster.files.has(file) }
+    }
+  }
+
   var places = List<Size?>.filled(file_count, none)
   for place, cluster in queue {
     for file in cluster.files { places[file] = place }
@@ -87,6 +139,8 @@ fn find_places(queue: [Cluster], file_count: Size) -> List<Size?> {
 }
 
 pub fn Review.standing(self, file: Size) -> Standing {
+  require file < @fates.size
+
   match @fates[file] {
     :in_game => :in_game
     :kept => :kept
@@ -97,9 +151,27 @@ pub fn Review.standing(self, file: Size) -> Standing {
 
 pub data Total { key standing: Standing, files: Int = 0, bytes: Int = 0 }
 
+// There's a total for each standing, which counts each of the first `count` files that stand so
+// once.
+spec fn Review.adds_up(self, project: Project, totals: [Total], count: Int) -> Bool {
+  require count <= @fates.size == project.file_count()
+
+  totals.size == Standing.all.size and every at, total in totals {
+    Int(total.standing) == at
+      and total.files == range_list(0, count).count(file => @standing(file) == total.standing)
+      and total.bytes == range_list(0, count)
+        .sum(file => if @standing(file) == total.standing { project.assets[file].bytes } else { 0 })
+  }
+}
+
 pub fn Review.totals(self, project: Project) -> List<Total> {
+  require @fates.size == project.file_count()
+  claim @adds_up(project, result, project.file_count())
+
   var totals = Standing.all.map(standing => Total { standing })
   for file, asset in project.assets {
+    invariant @adds_up(project, totals, file)
+
     edit total = totals[Int(@standing(file))]
     total.files += 1
     total.bytes += asset.bytes
