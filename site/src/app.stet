@@ -15,6 +15,11 @@ import ./views/queue { Queue }
 import ./views/removals { Removals }
 import ./views/space { Space }
 
+// No button or key deletes a doubtful file without a yes, including any that's added later.
+claim before cleanup.delete(files) {
+  dialog.confirm returned true or every file in files { not cleanup.is_doubtful(file) }
+}
+
 view Page() {
   <div class="app" on.keydown={if not cleanup.is_loading { keys.press(event) }}>
     <header class="top-bar">

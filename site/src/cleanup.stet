@@ -41,6 +41,8 @@ pub live can_redo = @history.can_redo()
 // Decisions carry over, except from the sample. It returns how many files had to come off the
 // removal list.
 pub fn use_sources(pasted: Sources) -> Size {
+  proved require not reading.read(pasted).has_errors()
+
   if pasted == @sources { return 0 }
 
   var carried = if @is_sample { Decisions {} } else { copy @decisions }
@@ -67,10 +69,20 @@ pub fn open(wanted: Int) {
 
 // A match is always marked. What a match uses only needs a mark if it could be deleted.
 pub fn is_doubtful(file: Size) -> Bool {
+  claim if @project.has_match(file) { result }
+  claim if not @review.fates[file].is_protected() { result == @project.might_load(file) }
+
   @doubts[file] == :matched or (@doubts[file] == :needed and not @review.fates[file].is_protected())
 }
 
-pub fn without_doubtful(files: [Size]) -> List<Size> { files.filter(file => not is_doubtful(file)) }
+pub fn without_doubtful(files: [Size]) -> List<Size> {
+  claim every file in result { files.has(file) and not @project.has_match(file) }
+  claim every file in files {
+    if not @review.fates[file].is_protected() { result.has(file) != @project.might_load(file) }
+  }
+
+  files.filter(file => not is_doubtful(file))
+}
 
 pub fn keep(file: Size) {
   var next = copy @decisions

@@ -1,5 +1,5 @@
-import test_tabs { open_tab }
-import ./screen { open_name, queue, totals }
+import test_tabs { css, open_tab }
+import ./screen { open_cluster, open_name, queue, totals }
 
 with test_tabs
 
@@ -30,4 +30,20 @@ test "no cluster is decided from behind a dialog, or from another screen" {
   tab.click("All files")
   tab.press("k")
   expect tab.is_disabled("Undo")
+}
+
+test "S never deletes a doubtful file, nor what one uses, and D asks first" {
+  tab = open_tab("/")
+  for name in ["abbey.scene", "frost_pass.scene", "kraken.prefab", "step_sand_01.wav"] {
+    open_cluster(tab, name)
+    tab.press("s")
+  }
+
+  expect totals(tab).ends_with("894 MB 15 files")
+  open_cluster(tab, "kraken.prefab")
+  tab.press("d")
+  expect tab.is_visible("Delete 3 doubtful files?")
+  tab.click("Cancel")
+  tab.click("Removal list")
+  expect tab.count(css("td .file-link")) == 15 and tab.count(css("td .badge.warning")) == 0
 }

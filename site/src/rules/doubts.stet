@@ -16,6 +16,10 @@ pub fn find(project: Project) -> List<Doubt> {
     }
   }
 
+  claim every file, doubt in result {
+    (doubt == :matched) == project.has_match(file) and (doubt != :clear) == project.might_load(file)
+  }
+
   has_match = project.matches.map(found => not found.is_empty())
   is_needed = project.links.reach(has_match)
   List.filled_by(project.file_count(), file => doubt_of(has_match[file], is_needed[file]))

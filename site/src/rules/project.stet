@@ -39,6 +39,16 @@ pub spec fn is_matched(patterns: [Pattern], path: Str) -> Bool {
   }
 }
 
+// A Project's own claim says that this is the same as `is_matched`.
+pub spec fn Project.has_match(self, file: Int) -> Bool {
+  0 <= file < @matches.size and not @matches[file].is_empty()
+}
+
+// The file matches a pattern, or one that does leads to it.
+pub spec fn Project.might_load(self, file: Int) -> Bool {
+  any from in 0..@assets.size { @has_match(from) and @links.reaches(from, file) }
+}
+
 pub fn Project.new(
   take assets: List<Asset>,
   take links: Links,
