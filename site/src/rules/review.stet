@@ -50,6 +50,14 @@ spec fn breaks_no_reference(project: Project, removals: [Size]) -> Bool {
   }
 }
 
+spec fn is_in_rank_order(project: Project, files: [Size]) -> Bool {
+  (every file in files { file < project.file_count() }) and every later in 0..files.size {
+    every earlier in 0..later {
+      project.order.ranks[files[earlier]] <= project.order.ranks[files[later]]
+    }
+  }
+}
+
 pub fn Review.new(project: Project, decisions: Decisions) -> Review {
   // Nothing reachable from a shipped or kept file is offered for deletion, or removed.
   claim every chain: List<Size> {
@@ -83,6 +91,7 @@ pub fn Review.new(project: Project, decisions: Decisions) -> Review {
   claim every file in result.removals { decisions.deleted.has(project.assets[file].path) }
   claim every file, fate in result.fates { result.removals.has(file) == (fate == :deleted) }
   claim breaks_no_reference(project, result.removals)
+  claim is_in_rank_order(project, result.removals)
 
   // A deletion goes ahead if the file isn't in use, and all that lead to it were chosen too.
   claim every file in 0..project.file_count() {
@@ -180,14 +189,98 @@ pub fn Review.totals(self, project: Project) -> List<Total> {
   totals
 }
 
+// Each step has one rank, and comes after those with lower ranks.
+spec fn go_by_rank(project: Project, steps: [List<Size>]) -> Bool {
+  (every step in steps {
+    step.size > 0 and every file in step {
+      file < project.file_count() and project.order.ranks[file] == project.order.ranks[step[0]]
+    }
+  })
+    and every later in 0..steps.size {
+      every earlier in 0..later {
+        project.order.ranks[steps[earlier][0]] < project.order.ranks[steps[later][0]]
+      }
+    }
+}
+
+// Whatever refers to a file goes in the same step or an earlier one.
+spec fn can_stop_after_any(project: Project, steps: [List<Size>]) -> Bool {
+  every at, step in steps {
+    every file in step {
+      every from in project.links.sources[file] {
+        any done in 0..at + 1 { steps[done].has(from) }
+      }
+    }
+  }
+}
+
+// Files only go together if each leads to the other.
+spec fn are_circles(project: Project, steps: [List<Size>]) -> Bool {
+  every step in steps {
+    every file in step {
+      every other in step { project.links.reaches(file, other) }
+    }
+  }
+}
+
 // The removals in steps. A step is one file, or a circle of files, which can only go together.
 pub fn Review.steps(self, project: Project) -> List<List<Size>> {
+  claim result.flat_map(step => step) == @removals
+  claim every step in result { step.size > 0 }
+
+  // `Review.new` claims these two conditions of its project.
+  claim if is_in_rank_order(project, @removals) and breaks_no_reference(project, @removals) {
+    can_stop_after_any(project, result) and are_circles(project, result)
+  }
+
   ranks = project.order.ranks
   var steps = List<List<Size>>()
   for at, file in @removals {
+    invariant steps.flat_map(step => step) == @removals[..at]
+    invariant every step in steps { step.size > 0 }
+    invariant every done in 0..at {
+      any step in steps { step.has(@removals[done]) }
+    }
+
+    invariant every step in steps {
+      every it in step { @removals.has(it) }
+    }
+
+    invariant (at == 0) == steps.is_empty()
+    invariant at == 0 or steps[steps.size - 1].has(@removals[at - 1])
+    invariant if is_in_rank_order(project, @removals) { go_by_rank(project, steps) }
+
     if at == 0 or ranks[file] != ranks[@removals[at - 1]] { steps.push([]) }
     steps[steps.size - 1].push(file)
   }
 
+  prove if is_in_rank_order(project, @removals) and breaks_no_reference(project, @removals) {
+    can_stop_after_any(project, steps)
+  } by {
+    rank_order_is_safe(project, @removals, steps)
+  }
+
   steps
+}
+
+// A file's user is removed too, and has no higher a rank, so its step can't be a later one.
+proof fn rank_order_is_safe(project: Project, removals: [Size], steps: [List<Size>]) {
+  require go_by_rank(project, steps) and breaks_no_reference(project, removals)
+  require every file in removals {
+    any step in steps { step.has(file) }
+  }
+
+  require every step in steps {
+    every file in step { removals.has(file) }
+  }
+
+  claim can_stop_after_any(project, steps)
+
+  prove every step in steps {
+    every file in step {
+      every from in project.links.sources[file] {
+        removals.has(from) and project.order.ranks[from] <= project.order.ranks[file]
+      }
+    }
+  }
 }

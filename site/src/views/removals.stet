@@ -7,6 +7,7 @@ import extra/data_table { actions_column, column }
 import ../cleanup
 import ../navigation
 import ../rules/paths
+import ../rules/project { Project }
 import ../scripts { Format }
 import ../verdicts
 import ../words
@@ -28,11 +29,28 @@ pub view Removals() {
   }
 }
 
-fn numbered_removals() -> List<Removal> {
+spec fn Removal.is_true_to(self, project: Project, steps: [List<Size>]) -> Bool {
+  1 <= @step <= steps.size
+    and steps[@step - 1].has(@file)
+    and project.assets.get(@file) is some(asset)
+    and @path == asset.path
+    and @bytes == asset.bytes
+}
+
+fn numbered_removals(project: Project, steps: [List<Size>]) -> List<Removal> {
+  claim result.map(row => row.file) == steps.flat_map(step => step)
+  claim every row in result { row.is_true_to(project, steps) }
+
   var rows = List<Removal>()
-  for at, step in cleanup.review.steps(cleanup.project) {
-    for file in step {
-      asset = cleanup.project.assets[file]
+  for at, step in steps {
+    invariant rows.map(row => row.file) == steps[..at].flat_map(it => it)
+    invariant every row in rows { row.is_true_to(project, steps) }
+
+    for done, file in step {
+      invariant rows.map(row => row.file) == steps[..at].flat_map(it => it) + step[..done]
+      invariant every row in rows { row.is_true_to(project, steps) }
+
+      asset = project.assets[file]
       rows.push(Removal { step: at + 1, file, path: asset.path, bytes: asset.bytes })
     }
   }
@@ -42,7 +60,7 @@ fn numbered_removals() -> List<Removal> {
 
 // The order is the point of this table, so it can't be sorted.
 view Steps() {
-  live rows = numbered_removals()
+  live rows = numbered_removals(cleanup.project, cleanup.review.steps(cleanup.project))
   live columns = [
     column("step", "Step", sortable: false, width: 56),
     column("path", "File", sortable: false, cell_class: "wrap"),
