@@ -35,3 +35,11 @@ test "every format has the same files in the same order" {
     == ["a", "b", "-it's $(x).png"]
   expect written(:git) == written(:shell).replace("rm --", "git --literal-pathspecs rm --")
 }
+
+test "a name that starts with # isn't taken for a comment in the plain list" {
+  pasted = Sources { files: "1\t./main\n2\t./# old.png\n4\t./#a#", shipped: "main" }
+  project = reading.read(pasted).project
+  review = Review(project, Decisions { deleted: Set.of(["# old.png", "#a#"]) })
+  listed = write(:list, project, review, doubts.find(project))
+  expect listed.ends_with("\n\n./# old.png\n./#a#\n")
+}
