@@ -126,10 +126,7 @@ fn Sheet.add_paths(edit self, project: Project, files: [Size]) {
   claim orders_in(old @text).is_prefix_of(orders_in(@text))
   claim lists(project, orders_in(@text)[orders_in(old @text).size..], files)
 
-  for at, file in files {
-    invariant orders_in(old @text).is_prefix_of(orders_in(@text))
-    invariant lists(project, orders_in(@text)[orders_in(old @text).size..], files[..at])
-
+  for file in files {
     // A line that starts with # would be taken for a comment.
     path = project.path(file)
     @add_line(if path.starts_with("#") { "./{path}" } else { path })

@@ -128,12 +128,7 @@ fn read_shipped(pasted: Str, catalog: Catalog, edit problems: List<Problem>) -> 
   }
 
   var shipped = List<Size>()
-  for at, line in lines {
-    invariant every done in 0..at {
-      has_error(problems)
-        or any key in catalog.keys { covers(paths.key(unquote(lines[done].text)), key) }
-    }
-
+  for line in lines {
     files = catalog.covered_by(unquote(line.text))
     if files.is_empty() {
       problems.push(line.error("Nothing in the file list matches {line.text}."))

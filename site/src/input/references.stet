@@ -141,19 +141,10 @@ fn find_targets(
   pieces = used.split_in(list_separators)
   var targets = List<Size>(), found_until: Size = 0
   for start, piece in pieces {
-    invariant every done in pieces[..start] {
-      every file, key in catalog.keys {
-        if could_mean(unquote(done), source, key) { targets.has(file) }
-      }
-    }
-
     name = unquote(piece)
     files = resolve(name, source, catalog)
     targets.extend(files)
-    spec before = targets
     for last in start + 1..min(start + 1 + catalog.most_commas_after(piece), pieces.size) {
-      invariant before.is_prefix_of(targets)
-
       longer = resolve(unquote(pieces[start..=last].join(",")), source, catalog)
       if not longer.is_empty() { found_until = max(found_until, last + 1) }
       targets.extend(longer)

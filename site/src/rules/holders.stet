@@ -81,7 +81,6 @@ pub fn find(project: Project, fates: [Fate]) -> List<Holder> {
 
   // In this order, a file that no earlier cluster has reached can only be a lead.
   for at, file in project.order.files {
-    invariant are_settled(project, fates, holders) and are_true(project.links, holders)
     invariant every lead in 0..holders.size {
       if is_lead(holders, lead) {
         any done in 0..at { project.order.files[done] == lead }
@@ -89,6 +88,8 @@ pub fn find(project: Project, fates: [Fate]) -> List<Holder> {
     }
 
     if fates[file] == :leftover and holders[file] == :nobody {
+      // If an earlier lead reached this file, it would hold it. If this file reached that lead,
+      // they'd share a rank, and so be in one circle.
       prove every lead in 0..holders.size {
         if is_lead(holders, lead) {
           not project.links.reaches(lead, file) and not project.links.reaches(file, lead)

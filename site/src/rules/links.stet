@@ -146,6 +146,5 @@ pub fn Links.reach(self, starts: [Bool]) -> List<Bool> {
     }
   }
 
-  prove every file in 0..starts.size { @reaches(file, file) } by { reaches_itself(self, file) }
   is_reached
 }

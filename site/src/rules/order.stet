@@ -59,15 +59,7 @@ fn rank_files(links: Links, search: Search) -> List<Size> {
   unranked = search.finished.size
   var ranks: List<Size> = List.filled(links.file_count(), unranked)
   for rank in 0..unranked {
-    invariant every at in unranked - rank..unranked { ranks[search.finished[at]] != unranked }
-    invariant every file in 0..ranks.size {
-      ranks[file] == unranked
-        or (ranks[file] < rank
-          and links.are_in_circle(file, search.finished[unranked - 1 - ranks[file]]))
-    }
-
     first = search.finished[unranked - 1 - rank]
-    proof reaches_itself(links, first)
     var pending: List<Size> = [first]
     while pending.pop() is some(file) {
       invariant every other in 0..ranks.size { ranks[other] <= rank or ranks[other] == unranked }
@@ -84,6 +76,7 @@ fn rank_files(links: Links, search: Search) -> List<Size> {
           or links.are_in_circle(other, search.finished[unranked - 1 - ranks[other]])
       }
 
+      // What's waiting for this rank is in a circle with `first`.
       invariant every other in pending {
         other < ranks.size
           and (ranks[other] != unranked

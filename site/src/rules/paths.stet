@@ -7,7 +7,6 @@ pub fn tidy(path: Str) -> Text {
   claim if not path.has('\n') { not result.has('\n') }
 
   slashed = path.trim_prefix("res://").replace(`\`, "/")
-  prove if not path.has('\n') { not slashed.has('\n') }
   var parts = List<Str>()
   for part in slashed.split('/') {
     invariant if not path.has('\n') {
@@ -25,7 +24,6 @@ pub fn tidy(path: Str) -> Text {
     }
   }
 
-  prove if not path.has('\n') { not parts.join("/").has('\n') }
   if slashed.starts_with("/") { "/{parts.join("/")}" } else { parts.join("/") }
 }
 

@@ -50,14 +50,7 @@ pub fn Search.new(links: Links) -> Search {
     is_seen: List.filled(count, false),
   }
 
-  for at, start in starts {
-    invariant search.is_sound(links)
-    invariant every file in 0..count {
-      if search.is_seen[file] { search.finished.has(file) }
-    }
-
-    invariant every done in 0..at { search.is_seen[starts[done]] }
-
+  for start in starts {
     if not search.is_seen[start] { search.explore(links, start) }
   }
 
@@ -77,11 +70,6 @@ fn Search.explore(edit self, links: Links, start: Size) {
 
   var path: List<Visit> = [@enter(links, start)]
   while path.last() is some(last) {
-    invariant @is_sound(links) and @is_seen[start]
-    invariant every file in 0..links.file_count() {
-      if (old self).is_seen[file] { @is_seen[file] }
-    }
-
     invariant every file in 0..links.file_count() {
       if @is_seen[file] {
         @finished.has(file) or any at in 0..path.size { path[at].file == file }
@@ -101,6 +89,7 @@ fn Search.explore(edit self, links: Links, start: Size) {
       }
     }
 
+    // Each file on the path leads to those after it.
     invariant every inner in 0..path.size {
       every outer in 0..inner {
         links.reaches(path[outer].file, path[inner].file)
@@ -117,7 +106,6 @@ fn Search.explore(edit self, links: Links, start: Size) {
 
     path[path.size - 1].left = left - 1
     to = links.targets[file][left - 1]
-    proof reaches_its_target(links, file, to)
     if not @is_seen[to] { path.push(@enter(links, to)) }
   }
 }

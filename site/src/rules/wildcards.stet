@@ -51,9 +51,7 @@ pub fn Wildcard.new(text: Str, ender: u8) -> Wildcard {
 
   var start: Size = 0, longest_start: Size = 0, longest_end: Size = 0
   for at in 0..text.size {
-    invariant start <= at and longest_start <= longest_end <= at
     invariant every other in start..at { is_fixed(text, other) }
-    invariant every other in longest_start..longest_end { is_fixed(text, other) }
 
     if not is_fixed(text, at) {
       start = at + 1
@@ -62,7 +60,6 @@ pub fn Wildcard.new(text: Str, ender: u8) -> Wildcard {
     }
   }
 
-  prove is_fixed_part(text, text.bytes[longest_start..longest_end], longest_start)
   Wildcard { text, ender, longest_fixed_part: text[longest_start..longest_end] }
 }
 
@@ -104,7 +101,7 @@ fn search(wildcard: [u8], path: [u8], ender: u8) -> Bool {
   // `retry` is where the latest star would end if it took one more byte.
   var at: Size = 0, from: Size = 0, star: Size = 0, retry: Size = path.size + 1
   loop {
-    invariant at <= wildcard.size and from <= path.size and star <= wildcard.size
+    // Either this try fits or the next one does, and the next could only get here further on.
     invariant fits(wildcard, 0, path, 0, ender)
       == (fits(wildcard, at, path, from, ender)
         or (retry <= path.size and fits(wildcard, star, path, retry, ender)))
@@ -124,7 +121,6 @@ fn search(wildcard: [u8], path: [u8], ender: u8) -> Bool {
         continue
       }
     } else if from < path.size and (wildcard[at] == '?' or wildcard[at] == path[from]) {
-      proof step_keeps_order(wildcard, at, path, from, ender)
       from = if wildcard[at] == '?' { after_char(path, from) } else { from + 1 }
       at += 1
       continue

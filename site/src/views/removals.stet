@@ -44,11 +44,9 @@ fn numbered_removals(project: Project, steps: [List<Size>]) -> List<Removal> {
   var rows = List<Removal>()
   for at, step in steps {
     invariant rows.map(row => row.file) == steps[..at].flat_map(it => it)
-    invariant every row in rows { row.is_true_to(project, steps) }
 
     for done, file in step {
       invariant rows.map(row => row.file) == steps[..at].flat_map(it => it) + step[..done]
-      invariant every row in rows { row.is_true_to(project, steps) }
 
       asset = project.assets[file]
       rows.push(Removal { step: at + 1, file, path: asset.path, bytes: asset.bytes })

@@ -40,20 +40,7 @@ proof fn star_ends(wildcard: [u8], star: Int, after: Int, path: [u8], from: Int,
   if from < path.size { star_ends(wildcard, star, after, path, from + 1, ender) }
 }
 
-// A try that's further on in the path is still further on after a character.
-proof fn step_keeps_order(wildcard: [u8], at: Int, path: [u8], from: Int, ender: u8) {
-  require 0 <= at < wildcard.size and wildcard[at] != '*' and 0 <= from < path.size
-  claim if fits_later(wildcard, at, path, from, ender) {
-    fits_later(
-      wildcard,
-      at + 1,
-      path,
-      if wildcard[at] == '?' { char_start(path, from + 1) } else { from + 1 },
-      ender,
-    )
-  }
-}
-
+// A stretch with no star or question mark fits just the same bytes.
 proof fn fixed_part_is_next(wildcard: [u8], at: Int, path: [u8], from: Int, ender: u8, size: Int) {
   require 0 <= at <= at + size <= wildcard.size and 0 <= from <= path.size
   require every other in at..at + size { wildcard[other] != '*' and wildcard[other] != '?' }
@@ -68,6 +55,7 @@ proof fn fixed_part_is_next(wildcard: [u8], at: Int, path: [u8], from: Int, ende
   }
 }
 
+// However the wildcard fits, it has to get past its fixed part.
 proof fn fixed_part_appears(
   wildcard: [u8],
   at: Int,
@@ -84,11 +72,9 @@ proof fn fixed_part_appears(
   claim path.contains(part)
   decreases wildcard.size - at + path.size - from
 
-  if part.size == 0 {
-    prove appears_at(path, part, 0)
-  } else if at == start {
+  if part.size == 0 { return }
+  if at == start {
     fixed_part_is_next(wildcard, at, path, from, ender, part.size)
-    prove appears_at(path, part, from)
   } else if wildcard[at] == '*' {
     if from < path.size and fits(wildcard, at, path, from + 1, ender) {
       fixed_part_appears(wildcard, at, path, from + 1, ender, part, start)
