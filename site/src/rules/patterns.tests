@@ -111,3 +111,29 @@ test "a pattern matches the file that the game would open" (pieces: List<Piece>,
   names = "{opened}/z".replace(`\`, "/").split('/').list().filter(name => name != "").join("/")
   expect loads(written, names) and loads(written, "assets/{names}.png")
 }
+
+test "each side of a choice is a name" {
+  written = each(
+    `hard ? "lava.png" : "ice.png"`,
+    `"lava.png" if hard else "ice.png"`,
+    `hard and "lava.png" or "ice.png"`,
+  )
+  expect loads(written, "art/lava.png") and loads(written, "art/ice.png")
+  expect not loads(written, "art/sand.png")
+}
+
+test "a string that comes before the name doesn't hide it" {
+  written = each(
+    `config["root"] + "/bgm/" + track`,
+    `play("music", "bgm/" + track)`,
+    `if (kind == "boss") play("bgm/" + track)`,
+    `os.path.join("..", "bgm", track)`,
+    `bgm/{config["track"]}.ogg`,
+  )
+  expect loads(written, "bgm/harbor.ogg") and not loads(written, "sfx/hit.wav")
+}
+
+test "a comment isn't taken for the end of a name" {
+  comment = each(`-- the boss's`, `// "loud"`, `-- "loud"`, `/*"loud"*/`, `#"loud"`, `//don't`)
+  expect loads(`"sfx/" + name ` + comment, "sfx/hit.wav")
+}
