@@ -1,0 +1,91 @@
+// Draws lines of code, works out the names that they could build, and reads them as patterns.
+import ./patterns { Pattern, Subject }
+
+const strings: List<Text> = ["sfx/", "hit_", "/vo/", "rock", ".png", "b.wav"]
+const joiners: List<Text> = [" + ", " .. ", "+", " . "]
+
+// Each of these is worth "x" as the game runs.
+const unknowns: List<Text> = [
+  "name", "item?.id", "get()", `config["key"]`, `get("key", 'k')`, "std::to_string(n)",
+  "item:name()", "n % 3",
+]
+
+// Here and in `lines`, each ~ stands for an expression.
+const choices: List<Text> = [
+  "hard ? ~ : ~", "hard?~:~", "~ if hard else ~", "hard and ~ or ~", "~ or ~", "~ || ~", "~ ?? ~",
+  `kind == "boss" ? ~ : ~`, "if hard then ~ else ~", "if hard \{ ~ } else \{ ~ }", "[~, ~][n]",
+]
+
+const lines: List<Text> = [
+  "~", "load(~)", `play("music", ~)`, `open(~, "r", mode="t")`, `cache["key"] = load(~);`,
+  `log("start"); load(~)`, "~ -- it's loaded late", `~ // the "big" one`,
+]
+
+type SomeString = Int where 0 <= it < strings.size
+type SomeJoiner = Int where 0 <= it < joiners.size
+type SomeUnknown = Int where 0 <= it < unknowns.size
+type SomeChoice = Int where 0 <= it < choices.size
+type SomeLine = Int where 0 <= it < lines.size
+
+type Code =
+  | string(SomeString)
+  | unknown(SomeUnknown)
+  | joined(SomeJoiner, Code, Code)
+  | choice(SomeChoice, Code, Code)
+
+fn fill(form: Str, part: Str) -> Text {
+  (before, after) = form.cut('~')
+  "{before}{part}{after else ""}"
+}
+
+fn Code.write(self, is_joined: Bool = false) -> Text {
+  match self {
+    :string(at) => "\"{strings[at]}\""
+    :unknown(at) => unknowns[at]
+    :joined(at, left, right) =>
+      "{left.write(is_joined: true)}{joiners[at]}{right.write(is_joined: true)}"
+    :choice(at, one, other) => {
+      written = fill(fill(choices[at], one.write()), other.write())
+      if is_joined { "({written})" } else { written }
+    }
+  }
+}
+
+// The name that's built when each choice goes the way that the next bit says.
+fn Code.run(self, edit bits: u32) -> Text {
+  match self {
+    :string(at) => strings[at]
+    :unknown(_) => "x"
+    :joined(_, left, right) => left.run(edit bits) + right.run(edit bits)
+    :choice(_, one, other) => {
+      is_first = bits % 2 == 0
+      bits /= 2
+      if is_first { one.run(edit bits) } else { other.run(edit bits) }
+    }
+  }
+}
+
+fn loads(line: SomeLine, code: Code, path: Str) -> Bool {
+  Pattern(fill(lines[line], code.write())).matches(Subject(path))
+}
+
+test "a line of code matches each file that it could load" (
+  line: SomeLine,
+  code: Code,
+  ways: List<u32>,
+) {
+  for way in ways + [0, u32.max_value()] {
+    var bits = way
+    name = code.run(edit bits)
+
+    // A name that no string is part of could be anything, and the line says nothing about it.
+    if name.replace("x", "") != "" {
+      expect loads(line, code, if name.ends_with("/") { "{name}x" } else { name })
+    }
+  }
+}
+
+test "what's joined on after a folder marks nothing outside it" (line: SomeLine, rest: Code) {
+  code = Code.joined(0, :string(0), rest)
+  expect not loads(line, code, "art/rock.png") and not loads(line, code, "art/vo/hit_b.wav")
+}
