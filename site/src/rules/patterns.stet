@@ -1,27 +1,36 @@
 // The names that scripts build as the game runs. A false alarm costs a moment's thought and a miss
 // breaks the game, so a pattern is always read as widely as it could be meant.
+import ./expressions { is_code, name_letters, names_in }
 import ./paths
 import ./wildcards { Wildcard }
 
-const name_letters = ascii_set_where(c => c is 'a'..='z' | 'A'..='Z' | '0'..='9' | '_')
 const capitals = ascii_set_where(c => c is 'A'..='Z')
 const format_flags = ascii_set("0123456789.+-#$lhz")
-const name_enders = ascii_set(",()[]:%|?;")
-const quotes = ascii_set("\"'`")
 
-// `shape` is what was written, with a star for each part that's filled in as the game runs.
+// There's a wildcard for each name that could be meant. `shape` shows those names, with a star for
+// each part that's filled in as the game runs.
 pub type Pattern {
   pub readonly written: Text,
   pub readonly note: Text,
   pub readonly shape: Text,
-  pub readonly wildcard: Wildcard,
+  pub readonly wildcards: List<Wildcard>,
 }
 
 // Reads a pattern such as `sfx/step_{surface}_%02d.wav` or `load("maps/" + name)`. The note may say
 // where it was found.
 pub fn Pattern.new(written: Str, note: Str = "") -> Pattern {
-  shape = shape_of(written.replace(`\`, "/"))
-  Pattern { written, note, wildcard: wildcard_of(shape), shape }
+  shapes = templates_of(written.replace(`\`, "/")).map(template => shape_of(template))
+  wildcards = shapes.map(shape => wildcard_of(shape))
+  Pattern { written, note, shape: shapes.join(" or "), wildcards }
+}
+
+fn templates_of(written: Str) -> List<Text> {
+  if not is_code(written) { return [written] }
+
+  // The quotes may all be inside gaps, as they are in sfx/{config["step"]}.wav.
+  starred = star_gaps(written)
+  may_be_plain = written.has('\{') and starred != "*" and not is_code(starred)
+  if may_be_plain { names_in(written) + [written] } else { names_in(written) }
 }
 
 // Engines often add folders in front of a name, and an extension after it. A gap that's a whole
@@ -37,7 +46,7 @@ fn wildcard_of(shape: Str) -> Wildcard {
 }
 
 fn shape_of(written: Str) -> Text {
-  var template = if is_code(written) { join_strings(written) } else { Text(written) }
+  var template = Text(written)
   if template.ends_with("/") { template.add("*") }
 
   // There's no telling which folder "../" climbs to, so only what follows it counts.
@@ -52,27 +61,8 @@ pub type Subject { pub readonly key: Text }
 
 pub fn Subject.new(path: Str) -> Subject { Subject { key: paths.key(path) } }
 
-pub fn Pattern.matches(self, subject: Subject) -> Bool { @wildcard.matches(subject.key) }
-
-// An apostrophe by itself may just be part of a name.
-fn is_code(written: Str) -> Bool {
-  written.has('"') or written.has('`') or written.count("'") > 1
-}
-
-// Joins the strings in an expression, with a star for the code between them. What follows a comma,
-// a bracket or the like may not be part of the name, so a star stands for all of that.
-fn join_strings(code: Str) -> Text {
-  var joined = "", rest = code, is_first = true
-  while rest.bytes.find_in(quotes) is some(at) {
-    between = rest[..at]
-    if not is_first and between.bytes.find_in(name_enders) is not none { break }
-    if not between.is_blank() { joined.add("*") }
-    (string, after) = rest[at + 1..].cut_text(rest[at..at + 1])
-    joined.add(string.trim_prefix("res://").trim_prefix("./"))
-    (rest, is_first) = (after else "", false)
-  }
-
-  if rest.is_blank() { joined } else { "{joined}*" }
+pub fn Pattern.matches(self, subject: Subject) -> Bool {
+  @wildcards.any(wildcard => wildcard.matches(subject.key))
 }
 
 fn star_gaps(template: Str) -> Text {

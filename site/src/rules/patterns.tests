@@ -27,7 +27,7 @@ test "each way to write a gap reads as a star" {
 test "a line of code is read by its strings" {
   expect Pattern(`"maps/" + name + ".map"`).shape == "maps/*.map"
   expect Pattern(`'vo/' .. lang .. '/hi.ogg'`).shape == "vo/*/hi.ogg"
-  expect Pattern(`load("res://ui/" + icon, "Texture")`).shape == "*ui/*"
+  expect Pattern(`load("res://ui/" + icon, "Texture")`).shape == "*ui/* or texture or texture/*"
   expect Pattern(`f"vo/{lang}/hi.ogg"`).shape == "*vo/*/hi.ogg"
 }
 
@@ -115,6 +115,7 @@ test "a pattern matches the file that the game would open" (pieces: List<Piece>,
 test "each side of a choice is a name" {
   written = each(
     `hard ? "lava.png" : "ice.png"`,
+    `hard?"lava"+size:size+"ice.png"`,
     `"lava.png" if hard else "ice.png"`,
     `hard and "lava.png" or "ice.png"`,
   )

@@ -35,7 +35,7 @@ pub type Project {
 
 pub spec fn is_matched(patterns: [Pattern], path: Str) -> Bool {
   any pattern in patterns {
-    fits(pattern.wildcard.text, 0, paths.key(path), 0, pattern.wildcard.ender)
+    any wildcard in pattern.wildcards { fits(wildcard.text, 0, paths.key(path), 0, wildcard.ender) }
   }
 }
 
