@@ -138,3 +138,8 @@ test "a comment isn't taken for the end of a name" {
   comment = each(`-- the boss's`, `// "loud"`, `-- "loud"`, `/*"loud"*/`, `#"loud"`, `//don't`)
   expect loads(`"sfx/" + name ` + comment, "sfx/hit.wav")
 }
+
+test "no part of a gap is taken for part of the name" {
+  gap = each("%level%", "%1", `{n:0{width}d}`, "%*d", "%I64d")
+  expect loads("maps/{gap}.map", "maps/forest.map") and loads("maps/{gap}", "maps/forest.map")
+}
