@@ -143,3 +143,36 @@ test "no part of a gap is taken for part of the name" {
   gap = each("%level%", "%1", `{n:0{width}d}`, "%*d", "%I64d")
   expect loads("maps/{gap}.map", "maps/forest.map") and loads("maps/{gap}", "maps/forest.map")
 }
+
+// Every way to put one of each of these in a row.
+fn every_join(parts: [List<Text>]) -> List<Text> {
+  [first, ..] = parts else return [""]
+  first.flat_map(start => every_join(parts[1..]).map(end => "{start}{end}"))
+}
+
+test "a gap matches anything, whatever is written inside it" {
+  names: List<Text> = ["n", "level", "Level2", "HIT_NAME", "size_x"]
+  codes = names + ["", "item.name", `n:0{width}d`, `name({a}, {b})`, `of["a b"]`, "a[i]", "f(n)"]
+  formats = every_join([
+    ["%", "%2$", "%(name)"],
+    ["", "-", "+0", "#", " "],
+    ["", "12", "*"],
+    ["", ".3", ".*"],
+    ["", "hh", "ll", "L", "z", "j", "t", "I64"],
+    ["d", "s", "X", "@"],
+  ])
+
+  all_gaps = formats
+    + every_join([[`{`, `${`, `#{`], codes, ["}"]])
+    + every_join([["$("], names + ["f(n)"], [")"]])
+    + every_join([["%"], names, ["%"]])
+    + every_join([["$"], names])
+    + ["%1", "%12", "[[:digit:]]"]
+
+  (before, after) = each(("", ""), ("", ".map"), ("", "/a.map"), (`f"`, `.map"`))
+  missed = all_gaps.filter(gap => {
+    not loads("{before}maps/a_{gap}{after}", "maps/a_é{after.trim_suffix("\"")}")
+  })
+
+  expect missed.first() is none
+}
