@@ -5,7 +5,8 @@ import ./paths
 import ./wildcards { Wildcard }
 
 const capitals = ascii_set_where(c => c is 'A'..='Z')
-const format_flags = ascii_set("0123456789.+-#$lhz")
+const digits = ascii_set("0123456789")
+const format_flags = ascii_set("0123456789.,+-#* hljztLI")
 
 // There's a wildcard for each name that could be meant. `shape` shows those names, with a star for
 // each part that's filled in as the game runs.
@@ -83,26 +84,50 @@ fn star_gaps(template: Str) -> Text {
 fn after_gap(first: Char, rest: Str) -> Str? {
   match first {
     '?' => rest
-    '{' => rest.cut('}').1.map(after => after.trim_prefix("}"))
+    '{' => after_bracket(rest, '{', '}').trim_prefix("}")
     '<' => rest.cut('>').1
-    '[' => rest.cut(']').1
-    '$' | '#' if rest.starts_with("\{") => rest.cut('}').1
-    '$' if rest.starts_with("(") => rest.cut(')').1
+    '[' => after_bracket(rest, '[', ']')
+    '$' if rest.starts_with("(") => after_bracket(rest[1..], '(', ')')
     '$' => rest.trim_start_chars(name_letters)
     '#' => rest
-    '%' => after_format(rest)
+    '%' => after_variable(rest) else after_format(rest)
     else => none
   }
 }
 
-// Skips the rest of a format such as %s, %02d, %(name)s or %NAME%.
-fn after_format(rest: Str) -> Str? {
-  if rest.bytes.skip(0, capitals) > 1 {
-    return rest.trim_start_chars(name_letters).trim_prefix("%")
+// Skips to where a bracket that's open is closed, or to the end if it never is.
+fn after_bracket(rest: Str, opener: u8, closer: u8) -> Str {
+  var depth = 1
+  for at, byte in rest.bytes {
+    if byte == opener { depth += 1 } else if byte == closer { depth -= 1 }
+    if depth == 0 { return rest[at + 1..] }
   }
 
-  flags = if rest.starts_with("(") { try rest.cut(')').1 } else { rest }
+  ""
+}
+
+// Skips the rest of %NAME% or %name%, but not of two formats such as %s_step%02d.
+fn after_variable(rest: Str) -> Str? {
+  after_name = rest.trim_start_chars(name_letters)
+  if rest.bytes.skip(0, capitals) > 1 { return after_name.trim_prefix("%") }
+  after = try after_name.strip_prefix("%")
+  if after.bytes is [] | ['/' | '_' | '%', ..] | ['.', 'a'..='z' | 'A'..='Z', ..] {
+    after
+  } else {
+    none
+  }
+}
+
+// Skips the rest of a format such as %s, %02d, %1, %1$s or %(name)s.
+fn after_format(rest: Str) -> Str {
+  flags = if rest.starts_with("(") {
+    after_bracket(rest[1..], '(', ')')
+  } else {
+    rest.trim_start_chars(digits).trim_prefix("$")
+  }
+
+  // Any character may end a format, but one that begins another gap is left for that.
   var after = flags.trim_start_chars(format_flags)
-  _ = try after.next_char()
+  if after.bytes.first() is not some('%' | '$' | '{' | '[' | '<') { _ = after.next_char() }
   after
 }

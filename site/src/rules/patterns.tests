@@ -43,6 +43,7 @@ test "case, slashes, leading folders and a missing extension don't hide a match"
   expect loads("art/**/rock.png", "art/rock.png") and loads("art/**/rock.png", "art/a/b/rock.png")
   expect loads("smith's_*.png", "smith's_anvil.png")
   expect loads("a[1].png", "a[1].png") and loads("100%", "100%")
+  expect loads(each("100% %s.png", "100% $name.png"), "100% done.png")
 }
 
 test "a gap that's a whole folder may be no folder at all" {
@@ -69,6 +70,7 @@ test "a pattern doesn't match just anything" {
   expect not loads("sfx/hit_%d.wav", "sfx/miss_1.wav")
   expect not loads("sfx/hit_%d.wav", "old_sfx/hit_1.wav")
   expect not loads("sfx/hit_%d.wav", "sfx/hit_1.wave")
+  expect not loads("sfx/%s_hit%02d.wav", "sfx/big_miss01.wav")
 }
 
 type Letter = Int where 0 <= it < 8
