@@ -103,9 +103,10 @@ fn Level.parts_names(self, code: [u8], at: Size) -> Bool {
     ',' | ';' | '|' | '=' => true
     '&' => next == '&'
     '?' => is_question(code, at)
+    ':' if previous is ' ' | '"' => true
     // A colon is also in std::to_string(n), and in Lua's item:name(), but Lua has no question mark.
     ':' if previous == ':' or next == ':' => false
-    ':' => @has_question or previous == '"' or not name_letters.has(next)
+    ':' => @has_question or not name_letters.has(next)
     // A word that no operator joins on is one such as `or` or `else`.
     ' ' => (name_letters.has(previous) or previous is '"' | ')' | ']' | '}')
       and code.get(code.skip(at, spaces)) is some(first)

@@ -12,8 +12,18 @@ const unknowns: List<Text> = [
 
 // Here and in `lines`, each ~ stands for an expression.
 const choices: List<Text> = [
-  "hard ? ~ : ~", "hard?~:~", "~ if hard else ~", "hard and ~ or ~", "~ or ~", "~ || ~", "~ ?? ~",
-  `kind == "boss" ? ~ : ~`, "if hard then ~ else ~", "if hard \{ ~ } else \{ ~ }", "[~, ~][n]",
+  "hard ? ~ : ~",
+  "hard?~:~",
+  "~ if hard else ~",
+  "hard and ~ or ~",
+  "~ or ~",
+  "~ || ~",
+  "~ ?? ~",
+  `kind == "boss" ? ~ : ~`,
+  "if hard then ~ else ~",
+  "if hard \{ ~ } else \{ ~ }",
+  "[~, ~][n]",
+  "(~ :: ~ :: Nil)(n)",
 ]
 
 const lines: List<Text> = [
