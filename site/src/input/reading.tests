@@ -72,6 +72,16 @@ test "a name that could be either of two files refers to both" {
   expect read(pasted).project.links.targets[1] == [0, 5]
 }
 
+test "a slash at the start of a name stands for the project's top" {
+  pasted = Sources {
+    files: "levels/a.scene 1\nrock.png 2\nlevels/rock.png 4",
+    references: "levels/a.scene -> /rock.png",
+    shipped: "levels/a.scene",
+  }
+
+  expect read(pasted).project.links.targets[0].has(1) and complaints(pasted).is_empty()
+}
+
 test "a list of references that's been left blank is pointed out" {
   expect complaints(Sources { ..base, references: "\n" }) == ["warning in references 0"]
 }
