@@ -1,4 +1,5 @@
 // Writes drawn references in each way that a tool might, and reads them back.
+import ../rules/paths
 import ./reading
 import ./sources { Sources }
 
@@ -9,7 +10,7 @@ const listed: List<Text> = [
 ]
 
 type Listed = Int where 0 <= it < listed.size
-type Spelling = plain | windows | godot | dotted | decomposed | relative
+type Spelling = plain | windows | godot | rooted | dotted | decomposed | relative
 type Arrow = ascii | unicode | tab | csv
 type Use { file: Listed, spelling: Spelling }
 type Uses = List<Use> where 1 <= it.size <= 4
@@ -21,6 +22,7 @@ fn spell(use: Use, user: Str) -> Text {
     :plain => path
     :windows => path.replace("/", `\`).upper_ascii()
     :godot => "res://{path}"
+    :rooted => "/{path}"
     :dotted => "./x/../{path}"
     :decomposed => path.replace("é", "e\u{301}")
     :relative => match user.cut_last('/') {
@@ -74,4 +76,27 @@ test "what an unlisted file uses is shipped, however it's written" (row: Row) {
   expect checked.problems.map(problem => problem.severity) == [:warning]
   expect row.used.all(use => assets[use.file].is_shipped)
   for file in 0..listed.size { expect row.mentions(file) or not assets[file].is_shipped }
+}
+
+test "the file list and a shipped line may each have their own spelling" (
+  in_list: Spelling,
+  row: Row,
+  in_shipped: Spelling,
+) {
+  var files = ""
+  for file in 0..listed.size {
+    files.add("{spell(Use { file, spelling: in_list }, "")} 1\n")
+  }
+
+  shipped = spell(Use { ..row.user, spelling: in_shipped }, "")
+  checked = reading.read(Sources { files, references: row.write(), shipped })
+  project = checked.project
+  is_in_game = project.links.reach(project.assets.map(asset => asset.is_shipped))
+
+  // Windows' spelling makes one file of art/C.png and art/c.png, so files are found by name.
+  expect not checked.has_errors()
+  for use in row.used + [row.user] {
+    path = paths.tidy(spell(Use { ..use, spelling: in_list }, ""))
+    expect project.assets.find_where(asset => asset.path == path) is some(file) and is_in_game[file]
+  }
 }
