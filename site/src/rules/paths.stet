@@ -27,8 +27,11 @@ pub fn tidy(path: Str) -> Text {
   if slashed.starts_with("/") { "/{parts.join("/")}" } else { parts.join("/") }
 }
 
-// Paths that could be the same file on some machine have the same key.
-pub fn key(path: Str) -> Text { unicode.fold_simple(unicode.nfc(tidy(path))) }
+// Paths that could be the same file on some machine have the same key. Some tools write a slash for
+// the project's top, and others don't.
+pub fn key(path: Str) -> Text {
+  unicode.fold_simple(unicode.nfc(tidy(path).trim_prefix("/")))
+}
 
 pub fn name(path: Str) -> Str { path.cut_last('/').1 else path }
 

@@ -37,7 +37,7 @@ fn templates_of(written: Str) -> List<Text> {
 // Engines often add folders in front of a name, and an extension after it. A gap that's a whole
 // folder may be left empty, as `root` is in `root + "/maps/" + name` for a list from that root.
 fn wildcard_of(shape: Str) -> Wildcard {
-  var text = "**/", rest = shape.trim_prefix("/")
+  var text = "**/", rest = shape
   while rest.cut('/') is (folder, some(inner)) {
     text.add(if folder == "*" { "**/" } else { "{folder}/" })
     rest = inner
