@@ -57,6 +57,13 @@ test "a new reference takes a file off the removal list" {
   expect tab.texts(css(".problems li")) == ["Warning on line 2: lost.png isn't in the file list."]
 }
 
+test "a kept file stays kept if a newer list spells it another way" {
+  tab = with_own_project()
+  tab.click("Keep cluster")
+  change(tab, "Files", "main.scene 1\nOld.scene 20\nold.png 300\nicon_a.png 40")
+  expect queue(tab) == ["icon_a.png 40 B"]
+}
+
 test "a new pattern marks a file that's already on the removal list" {
   tab = with_own_project()
   tab.click("Delete cluster")
