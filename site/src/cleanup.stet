@@ -50,7 +50,7 @@ pub fn use_sources(pasted: Sources) -> Size {
   // The decisions may have been saved by a version of the page that read the old lists differently.
   carried.drop_refused(@project)
   @saved_sources.set(record, pasted)
-  rescued = carried.drop_refused(@project)
+  rescued = carried.carry_over(@project)
   @saved_decisions.set(record, carried)
   @history.clear()
   rescued

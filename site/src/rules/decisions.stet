@@ -2,6 +2,7 @@
 // after a newer file list is pasted in.
 import json { Json }
 import ./fates { Choice, decide }
+import ./paths
 import ./project { Project }
 
 pub data Decisions { kept: Set<Text> = Set(), deleted: Set<Text> = Set() }
@@ -13,6 +14,25 @@ pub fn Decisions.choices(self, project: Project) -> List<Choice> {
 
 fn Decisions.choice(self, path: Str) -> Choice {
   if @kept.has(path) { :keep } else if @deleted.has(path) { :delete } else { :undecided }
+}
+
+// Fits the decisions to a newer project. It returns how many files had to come off the removal
+// list.
+pub fn Decisions.carry_over(edit self, project: Project) -> Size {
+  // A file that was kept is still kept, however the newer list spells it.
+  claim every path in old @kept {
+    every asset in project.assets {
+      if asset.path == path
+          or (paths.key(asset.path) == paths.key(path) and not project.lists(path)) {
+        @kept.has(asset.path)
+      }
+    }
+  }
+
+  // Nothing more is deleted.
+  claim every path in @deleted { (old @deleted).has(path) }
+
+  @drop_refused(project)
 }
 
 // Forgets the deletions that can't go ahead, so that none takes effect later by surprise. It

@@ -39,6 +39,10 @@ pub spec fn is_matched(patterns: [Pattern], path: Str) -> Bool {
   }
 }
 
+pub spec fn Project.lists(self, path: Str) -> Bool {
+  any asset in @assets { asset.path == path }
+}
+
 // A Project's own claim says that this is the same as `is_matched`.
 pub spec fn Project.has_match(self, file: Int) -> Bool {
   0 <= file < @matches.size and not @matches[file].is_empty()
