@@ -32,7 +32,19 @@ pub fn Decisions.carry_over(edit self, project: Project) -> Size {
   // Nothing more is deleted.
   claim every path in @deleted { (old @deleted).has(path) }
 
+  @kept = respell(@kept, project.assets.map(asset => asset.path))
   @drop_refused(project)
+}
+
+// A path that isn't listed gives way to those that differ only in spelling. If there are none it
+// stays, in case its file comes back.
+fn respell(kept: Set<Text>, listed: [Text]) -> Set<Text> {
+  exact = Set.of(listed)
+  lost_keys = Set.of(kept.keys().filter(path => not exact.has(path)).map(path => paths.key(path)))
+  found = listed.filter(path => lost_keys.has(paths.key(path)))
+  found_keys = Set.of(found.map(path => paths.key(path)))
+  unmoved = kept.keys().filter(path => exact.has(path) or not found_keys.has(paths.key(path)))
+  Set.of(unmoved + found)
 }
 
 // Forgets the deletions that can't go ahead, so that none takes effect later by surprise. It

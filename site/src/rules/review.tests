@@ -50,3 +50,10 @@ test "stopping after any step breaks no reference" (pairs: List<(SomeFile, SomeF
     expect pairs.all(((from, to)) => is_gone[from] or not is_gone[to])
   }
 }
+
+test "a keep moves to its new spelling, or else waits for its file to come back" {
+  project = project_of(links_of(3, []), [], [])
+  var decisions = Decisions { kept: Set.of(["f0", "F1", "gone"]), deleted: Set.of(["f1", "f2"]) }
+  expect decisions.carry_over(project) == 1
+  expect decisions == Decisions { kept: Set.of(["f0", "f1", "gone"]), deleted: Set.of(["f2"]) }
+}
