@@ -1,5 +1,8 @@
+import json
 import test_tabs { BrowserTab, becomes_true, css, open_tab }
+import ../input/sources { Sources }
 import ../large
+import ../rules/decisions { Decisions }
 import ../screen { queue, totals }
 
 with test_tabs
@@ -74,6 +77,15 @@ test "a new pattern marks a file that's already on the removal list" {
   expect tab.texts(css(".readings li")) == ["*.png matches 2 files"]
 }
 
+// It opens what an earlier version of the page might have saved.
+fn open_saved(pasted: Sources, deleted: List<Text> = []) -> BrowserTab {
+  tab = open_tab("/")
+  tab.store_file("sources/current", json.encode(pasted).bytes)
+  tab.store_file("decisions/current", json.encode(Decisions { deleted: Set.of(deleted) }).bytes)
+  tab.reload()
+  tab
+}
+
 // It opens a project that was saved with a shipped level on its removal list.
 fn with_shipped_level_deleted() -> BrowserTab {
   lists = concat([
@@ -127,6 +139,19 @@ test "newer lists don't bring back a deletion that was refused as the project op
   expect not tab.has_text(css("body"), "so the removal list is shorter")
   tab.click("Removal list")
   expect tab.texts(css("td .file-link")) == ["art/old.png"]
+}
+
+test "deleting a file doesn't bring back a deletion that was refused as the project opened" {
+  pasted = Sources {
+    files: "main.scene 1\nold.scene 20\nicon_a.png 300",
+    references: "old.scene -> icon_a.png",
+    shipped: "main.scene",
+    patterns: "icon_%s",
+  }
+
+  tab = open_saved(pasted, deleted: ["icon_a.png"])
+  tab.click("Delete all but the doubtful (20 B)")
+  expect queue(tab) == ["icon_a.png 300 B"]
 }
 
 test "a list can come from a file, if that's text" {
