@@ -5,6 +5,7 @@ import ./input/reading
 import ./input/sources { Sources }
 import ./rules/decisions { Decisions }
 import ./rules/doubts as doubting
+import ./rules/project { Project }
 import ./rules/review { Review }
 import ./sample/sample
 
@@ -84,13 +85,24 @@ pub fn without_doubtful(files: [Size]) -> List<Size> {
   files.filter(file => not is_doubtful(file))
 }
 
+// Each path is that of a file that's on the removal list already, or is among the chosen ones.
+spec fn are_meant(deleted: Set<Text>, project: Project, removals: [Size], chosen: [Size]) -> Bool {
+  every path in deleted {
+    any file in removals + chosen { project.assets.get(file)?.path == path }
+  }
+}
+
 pub fn keep(file: Size) {
+  claim before decide(next) { are_meant(next.deleted, @project, @review.removals, []) }
+
   var next = copy @decisions
   next.kept.add(@project.path(file))
   decide(next)
 }
 
 pub fn delete(files: [Size]) {
+  claim before decide(next) { are_meant(next.deleted, @project, @review.removals, files) }
+
   var next = copy @decisions
   for file in files { next.deleted.add(@project.path(file)) }
   decide(next)
@@ -98,6 +110,8 @@ pub fn delete(files: [Size]) {
 
 // What the file refers to comes off the removal list with it.
 pub fn undecide(file: Size) {
+  claim before decide(next) { are_meant(next.deleted, @project, @review.removals, []) }
+
   var next = copy @decisions
   _ = next.kept.swap_remove(@project.path(file))
   _ = next.deleted.swap_remove(@project.path(file))
