@@ -26,13 +26,20 @@ var history = undo.History<Snapshot>.new(max_steps: undo_steps)
 pub live is_loading = @saved_sources.is_loading or @saved_decisions.is_loading
 pub live is_sample = not @saved_sources.all.has(record)
 pub live sources = @saved_sources.all.get(record) else sample.lanternfall
-pub live decisions = @saved_decisions.all.get(record) else Decisions {}
+live recorded = @saved_decisions.all.get(record) else Decisions {}
 
 live parsed = reading.read(@sources)
 pub live project = @parsed.project
 pub live problems = @parsed.problems
 pub live doubts = doubting.find(@project)
-pub live review = Review(@project, @decisions)
+pub live review = Review(@project, @recorded)
+
+// What's recorded may be from a version of the page that read the lists differently. A deletion
+// that's refused now is left out, or a later change could bring it back.
+pub live decisions = Decisions {
+  kept: @recorded.kept,
+  deleted: paths_of(@review.removals, @project),
+}
 
 pub live place: Size = min(@chosen_place, max(@review.queue.size - 1, 0))
 pub live open_cluster = @review.queue.get(@place)
@@ -47,9 +54,6 @@ pub fn use_sources(pasted: Sources) -> Size {
   if pasted == @sources { return 0 }
 
   var carried = if @is_sample { Decisions {} } else { copy @decisions }
-
-  // The decisions may have been saved by a version of the page that read the old lists differently.
-  carried.drop_refused(@project)
   @saved_sources.set(record, pasted)
   rescued = carried.carry_over(@project)
   @saved_decisions.set(record, carried)
@@ -104,7 +108,12 @@ pub fn delete(files: [Size]) {
   claim before decide(next) { are_meant(next.deleted, @project, @review.removals, files) }
 
   var next = copy @decisions
-  for file in files { next.deleted.add(@project.path(file)) }
+  for file in files {
+    invariant are_meant(next.deleted, @project, @review.removals, files)
+
+    next.deleted.add(@project.path(file))
+  }
+
   decide(next)
 }
 
@@ -143,4 +152,12 @@ fn snapshot() -> Snapshot { Snapshot { decisions: @decisions, place: @place } }
 fn return_to(wanted: Snapshot) {
   @saved_decisions.set(record, wanted.decisions)
   @chosen_place = wanted.place
+}
+
+fn paths_of(files: [Size], project: Project) -> Set<Text> {
+  claim are_meant(result, project, files, [])
+
+  var found = Set<Text>()
+  for file in files { found.add(project.path(file)) }
+  found
 }
