@@ -154,6 +154,20 @@ test "deleting a file doesn't bring back a deletion that was refused as the proj
   expect queue(tab) == ["icon_a.png 300 B"]
 }
 
+const rocky = Sources {
+  files: "main.scene 1\nrock.png 20\nold.png 300\nolder.png 4000",
+  references: "main.scene -> rock.png",
+  shipped: "main.scene",
+}
+
+test "saved lists that can't be read give no queue until they're mended" {
+  tab = open_saved(Sources { ..rocky, references: "main.scene rock.png" }, deleted: ["old.png"])
+  expect queue(tab).is_empty()
+  expect tab.is_visible("The queue wasn't built. Mend the errors below, and try again.")
+  change(tab, "References", rocky.references)
+  expect queue(tab) == ["older.png 4 kB"] and totals(tab).ends_with("300 B 1 file")
+}
+
 test "a list can come from a file, if that's text" {
   tab = with_own_project()
   tab.click("Project")
