@@ -2,6 +2,7 @@ import json
 import test_tabs { BrowserTab, becomes_true, css, open_tab }
 import ../input/sources { Sources }
 import ../large
+import ../navigation
 import ../rules/decisions { Decisions }
 import ../screen { queue, totals }
 
@@ -166,6 +167,22 @@ test "saved lists that can't be read give no queue until they're mended" {
   expect tab.is_visible("The queue wasn't built. Mend the errors below, and try again.")
   change(tab, "References", rocky.references)
   expect queue(tab) == ["older.png 4 kB"] and totals(tab).ends_with("300 B 1 file")
+}
+
+test "no screen or key offers a file while the saved lists have an error" {
+  pasted = each(
+    Sources { ..rocky, files: "{rocky.files}\nlevel.scene" },
+    Sources { ..rocky, references: "main.scene rock.png" },
+    Sources { ..rocky, shipped: "mian.scene" },
+    Sources { ..rocky, shipped: "" },
+  )
+  tab = open_saved(pasted, deleted: ["old.png"])
+  for screen in navigation.Screen.all {
+    tab.click(screen.title)
+    for key in ["d", "s", "k"] { tab.press(key) }
+    expect tab.is_disabled("Undo") and tab.count(css(".problems .danger")) == 1
+    expect tab.count(css(".entry, .file-link, .export")) == 0
+  }
 }
 
 test "a list can come from a file, if that's text" {
