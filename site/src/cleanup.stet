@@ -31,6 +31,7 @@ live recorded = @saved_decisions.all.get(record) else Decisions {}
 live parsed = reading.read(@sources)
 pub live project = @parsed.project
 pub live problems = @parsed.problems
+pub live has_errors = @parsed.has_errors()
 pub live doubts = doubting.find(@project)
 pub live review = Review(@project, @recorded)
 

@@ -17,7 +17,7 @@ var original = Sources {}
 var refusal: List<Problem>? = none
 
 pub live is_changed = @draft != @original
-pub live is_refused = @refusal is not none
+pub live is_refused = @refusal is not none or cleanup.has_errors
 pub live problems = @refusal else cleanup.problems
 
 task follow_the_project {

@@ -8,8 +8,12 @@ pub table Screen | title: Str {
   project        | "Project"
 }
 
-pub var screen = Screen.queue
+var chosen_screen = Screen.queue
 pub var is_help_open = false
+
+// An earlier version of the page may have saved lists that this one can't read. A queue that's made
+// from the rest of them could have files that are in use, so they have to be mended first.
+pub live screen: Screen = if cleanup.has_errors { :project } else { @chosen_screen }
 
 // This is a path, since a file's position changes when the project does.
 var inspected_path: Text? = none
@@ -20,7 +24,7 @@ pub live inspected: Size? = if @inspected_path is some(path) {
   none
 }
 
-pub fn show(wanted: Screen) { @screen = wanted }
+pub fn show(wanted: Screen) { @chosen_screen = wanted }
 
 pub fn set_help_open(is_open: Bool) { @is_help_open = is_open }
 
