@@ -227,6 +227,17 @@ test "two tabs share their decisions, and neither can undo the other's" {
   expect first.is_disabled("Undo")
 }
 
+test "adding a pattern in one tab doesn't stop shipping what another tab shipped" {
+  first = with_own_project()
+  first.click("Project")
+  first.type("Loading patterns", "icon_%s")
+  second = open_tab("/")
+  change(second, "Shipped files", "*.scene")
+  test_tabs.wait(1s)
+  first.click("Build the queue")
+  expect queue(first) == ["icon_a.png 40 B"]
+}
+
 test "a yes can't delete what another tab kept while the question was open" {
   (first, second) = (open_tab("/"), open_tab("/"))
   first.click("Delete cluster")
