@@ -238,6 +238,23 @@ test "adding a pattern in one tab doesn't stop shipping what another tab shipped
   expect queue(first) == ["icon_a.png 40 B"]
 }
 
+test "when two tabs edit at once, each list ends up as it was last edited" {
+  set_time_limit(120s)
+  (mine, theirs) = (each(Part.all), each(Part.all))
+  first = open_saved(rocky)
+  first.click("Project")
+  first.type(title(mine), "{rocky.text(mine)}\n# Mine")
+  change(open_tab("/"), title(theirs), "{rocky.text(theirs)}\n# Theirs")
+  test_tabs.wait(1s)
+  first.click("Build the queue")
+  first.reload()
+  first.click("Project")
+  for part in Part.all {
+    added = if part == mine { "\n# Mine" } else if part == theirs { "\n# Theirs" } else { "" }
+    expect first.value(title(part)) == "{rocky.text(part)}{added}"
+  }
+}
+
 test "a yes can't delete what another tab kept while the question was open" {
   (first, second) = (open_tab("/"), open_tab("/"))
   first.click("Delete cluster")
