@@ -20,10 +20,14 @@ pub live is_changed = @draft != @original
 pub live is_refused = @refusal is not none or cleanup.has_errors
 pub live problems = @refusal else cleanup.problems
 
+// A list that hasn't been edited here follows another tab's changes, so a build won't undo them.
 task follow_the_project {
   restart on cleanup.sources
 
-  if not @is_changed { @draft = cleanup.sources }
+  for part in Part.all {
+    if @draft.text(part) == @original.text(part) { write(part, cleanup.sources.text(part)) }
+  }
+
   @original = cleanup.sources
 }
 
