@@ -48,6 +48,20 @@ test "lists with errors are refused, and stay in their fields until they're disc
   expect tab.value("Shipped files") == "main.scene" and tab.count(css(".problems li")) == 0
 }
 
+test "the browser asks before lists that aren't saved are left behind, and only then" {
+  tab = open_tab("/")
+  tab.click("Paste in your own project")
+  tab.reload()
+  change(tab, "Loading patterns", "icon_%s")
+  tab.reload()
+  expect tab.browser_messages().is_empty()
+
+  change(tab, "Shipped files", "mian.scene")
+  tab.click("Queue")
+  tab.reload()
+  expect tab.browser_messages() == ["Leave site?"]
+}
+
 test "a new reference takes a file off the removal list" {
   tab = with_own_project()
   tab.click("Delete cluster")
