@@ -1,5 +1,6 @@
 // The lists as they're being edited. They outlast a visit to another screen, and the queue isn't
 // built from them until they've been checked.
+import router
 import widgets/dialog
 import widgets/toasts
 import ./cleanup
@@ -29,6 +30,12 @@ task follow_the_project {
   }
 
   @original = cleanup.sources
+}
+
+task guard_the_draft {
+  run while @is_changed and @draft != Sources {}
+
+  await router.ask_before_leaving("Leave without saving your lists?")
 }
 
 pub fn write(part: Part, text: Str) { @draft.text(part) = text }
