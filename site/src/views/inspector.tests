@@ -54,3 +54,9 @@ test "keeping one file takes it and what it uses out of its cluster" {
   tab.click("Go to its cluster")
   expect queue(tab)[1] == "frost_pass.scene 301 MB"
 }
+
+test "a file's exact size can be found with the keyboard" {
+  tab = open_tab("/")
+  tab.press_in("art/abbey/nave.png", "enter")
+  expect tab.has_text(css("dialog"), "118,000,000 bytes")
+}
