@@ -1,4 +1,5 @@
 import test_tabs { BrowserTab, css, open_tab }
+import ../navigation
 import ../screen { open_name, queue }
 
 with test_tabs
@@ -59,4 +60,20 @@ test "a file's exact size can be found with the keyboard" {
   tab = open_tab("/")
   tab.press_in("art/abbey/nave.png", "enter")
   expect tab.has_text(css("dialog"), "118,000,000 bytes")
+}
+
+test "each tooltip is on a button, or else the details of its row's file say the same" {
+  tab = open_tab("/")
+  tab.press("s")
+  screen = each(navigation.Screen.all)
+  tab.click(screen.title)
+  expect tab.count(css("[data-tip]:not(button, td *)")) == 0
+
+  tip = "tbody tr:first-child [data-tip]:not(button)"
+  expect tab.count(css(tip)) == if screen is :queue | :files { 1 } else { 0 }
+  if screen is :queue | :files {
+    said = tab.attribute(css(tip), "data-tip") else panic("it was found by its tooltip")
+    tab.press_in(css("tbody tr:first-child .file-link"), "enter")
+    expect tab.has_text(css("dialog"), said)
+  }
 }
