@@ -51,7 +51,7 @@ pub view FileCell(row: FileRow, field: Text) {
     "path" => <FileLink file={row.file}/>
     "standing" => <StandingMark file={row.file}/>
     "doubt" => <DoubtMark file={row.file}/>
-    else => <span data-tip="{row.bytes.with_commas()} bytes">{words.size(row.bytes)}</span>
+    else => <span data-tip={words.exact_size(row.bytes)}>{words.size(row.bytes)}</span>
   }
 }
 

@@ -32,6 +32,7 @@ pub view Inspector(file: Size) {
       </header>
       <p class="row">
         <strong>{words.size(asset.bytes)}</strong>
+        <span class="muted">{words.exact_size(asset.bytes)}</span>
         <StandingMark file={file}/>
         <DoubtMark file={file}/>
       </p>
