@@ -20,6 +20,9 @@ const held: List<Text> = [
   "#a", ":(top)a", ":!a", "x\"y.png", "Épée 語.png",
 ]
 
+// This is the command that README.md gives.
+const list_files = "find . -type f -printf %s\\t%p\\n"
+
 fn main() {
   for format in [Format.shell, :git] {
     check(format, is_level_missing: false)
@@ -37,18 +40,17 @@ fn check(format: Format, is_level_missing: Bool) {
     for path in in_game + [level] + held { io.save(inside(game, path), "data", durable: false) }
 
     there = exec.Start { folder: game }
-    files = exec.output("find . -type f -printf %s\\t%p\\n", there, timeout: 20s)
+    _ = exec.output("git init --quiet", there, timeout: 20s)
+    _ = exec.output("git add --all", there, timeout: 20s)
+    _ = exec.output(
+      "git -c user.name=Test -c user.email=test -c commit.gpgsign=false commit --quiet -m Start",
+      there,
+      timeout: 20s,
+    )
+
+    files = exec.output(list_files, there, timeout: 20s)
     io.save("{folder}/remove.sh", script_for(files, format))
     if is_level_missing { io.remove(inside(game, level)) }
-    if format == :git {
-      _ = exec.output("git init --quiet", there, timeout: 20s)
-      _ = exec.output("git add --all", there, timeout: 20s)
-      _ = exec.output(
-        "git -c user.name=Test -c user.email=test -c commit.gpgsign=false commit --quiet -m Start",
-        there,
-        timeout: 20s,
-      )
-    }
 
     outcome = exec.run("sh ../remove.sh", there, timeout: 20s)
     left = io
@@ -58,6 +60,10 @@ fn check(format: Format, is_level_missing: Bool) {
     if left.sorted() != expected_left.sorted() or (outcome.code() != 0) != is_level_missing {
       Console.print("{format.title}: it exited with {outcome.code()}, and left {left.join(", ")}")
       panic("a script didn't remove just what it should")
+    }
+
+    if exec.run("git --git-dir=.git fsck", there, timeout: 20s).code() != 0 {
+      panic("a script damaged the project's history")
     }
   })
 }
