@@ -21,7 +21,7 @@ const held: List<Text> = [
 ]
 
 // This is the command that README.md gives.
-const list_files = "find . -type f -printf %s\\t%p\\n"
+const list_files = "find . -name .git -prune -o -type f -printf %s\\t%p\\n"
 
 fn main() {
   for format in [Format.shell, :git] {
@@ -41,16 +41,17 @@ fn check(format: Format, is_level_missing: Bool) {
 
     there = exec.Start { folder: game }
     _ = exec.output("git init --quiet", there, timeout: 20s)
+    files = exec.output(list_files, there, timeout: 20s)
+    io.save("{folder}/remove.sh", script_for(files, format))
+    if is_level_missing { io.remove(inside(game, level)) }
+
+    // Git only fails to remove a missing file if that was never committed.
     _ = exec.output("git add --all", there, timeout: 20s)
     _ = exec.output(
       "git -c user.name=Test -c user.email=test -c commit.gpgsign=false commit --quiet -m Start",
       there,
       timeout: 20s,
     )
-
-    files = exec.output(list_files, there, timeout: 20s)
-    io.save("{folder}/remove.sh", script_for(files, format))
-    if is_level_missing { io.remove(inside(game, level)) }
 
     outcome = exec.run("sh ../remove.sh", there, timeout: 20s)
     left = io
