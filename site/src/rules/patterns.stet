@@ -46,8 +46,8 @@ fn wildcard_of(shape: Str) -> Wildcard {
   Wildcard("{text}{rest}", '.')
 }
 
-fn shape_of(written: Str) -> Text {
-  var template = Text(written)
+fn shape_of(name: Str) -> Text {
+  var template = Text(name)
   if template.ends_with("/") { template.add("*") }
 
   // There's no telling which folder "../" climbs to, so only what follows it counts.
