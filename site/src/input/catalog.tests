@@ -1,16 +1,7 @@
 import glob
-import ../rules/decisions { Decisions }
-import ../rules/review { Review }
+import ./outcomes { queued }
 import ./reading
 import ./sources { Sources }
-
-// Each cluster of the queue, as its top file and its size.
-fn queued(pasted: Sources) -> List<Text> {
-  checked = reading.read(pasted)
-  expect not checked.has_errors()
-  Review(checked.project, Decisions {}).queue
-    .map(cluster => "{checked.project.path(cluster.lead)} {cluster.bytes}")
-}
 
 const harbor = Sources {
   files: "levels/harbor.scene 40\nlevels/dlc/reef.scene 30\nart/docks.png 100\nart/old.png 7",

@@ -1,11 +1,9 @@
+import ./outcomes { complaints }
+
 const base = Sources {
   files: "main.scene 1\nold/a.scene 2\nold/b.png 4\nold/B.png 8\nold/c, d.png 16",
   references: "old/a.scene -> old/b.png",
   shipped: "main.scene",
-}
-
-fn complaints(pasted: Sources) -> List<Text> {
-  read(pasted).problems.map(it => "{it.severity.name} in {it.part.name} {it.line else 0}")
 }
 
 fn shipped_bytes(pasted: Sources) -> Int {

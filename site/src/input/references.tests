@@ -1,5 +1,6 @@
 // Writes drawn references in each way that a tool might, and reads them back.
 import ../rules/paths
+import ./outcomes { complaints, queued }
 import ./reading
 import ./sources { Sources }
 
@@ -99,4 +100,26 @@ test "the file list and a shipped line may each have their own spelling" (
     path = paths.tidy(spell(Use { ..use, spelling: in_list }, ""))
     expect project.assets.find_where(asset => asset.path == path) is some(file) and is_in_game[file]
   }
+}
+
+const five_files = Sources {
+  files: "boot.scene 1\na.png 2\nb.png 30\nc.png 400\nold.png 7",
+  shipped: "boot.scene",
+}
+
+test "a reference that runs on to a second line is refused" {
+  references = each(
+    "boot.scene -> a.png,\nb.png, c.png",
+    "boot.scene\ta.png\n\tb.png\tc.png",
+    "boot.scene\ta.png,\nb.png, c.png",
+    "boot.scene,a.png,\n  b.png,c.png",
+  )
+  expect complaints(Sources { ..five_files, references }) == ["error in references 2"]
+}
+
+test "a line may end in commas, and one with either arrow may be indented" {
+  references =
+    each("boot.scene -> a.png,\n  a.png → b.png, c.png", "boot.scene,a.png,,\na.png,b.png,c.png,")
+  pasted = Sources { ..five_files, references }
+  expect complaints(pasted).is_empty() and queued(pasted) == ["old.png 7"]
 }
