@@ -123,3 +123,51 @@ test "a line may end in commas, and one with either arrow may be indented" {
   pasted = Sources { ..five_files, references }
   expect complaints(pasted).is_empty() and queued(pasted) == ["old.png 7"]
 }
+
+type Indent = flush | spaces | tab
+type Placed { row: Row, indent: Indent }
+
+table kind_of(arrow: Arrow) -> Str {
+  :ascii or :unicode => "arrow"
+  :tab               => "tab"
+  :csv               => "comma"
+}
+
+table spell_indent(indent: Indent) -> Str {
+  :flush  => ""
+  :spaces => "  "
+  :tab    => "\t"
+}
+
+fn error_lines(lines: [Text]) -> List<Size?> {
+  read_lines(lines).problems.filter(it => it.severity == :error).map(it => it.line)
+}
+
+test "just the lines that break the list's layout are refused" (drawn: List<Placed>) {
+  var lines = List<Text>(), refused = List<Size?>(), kinds = List<Text>()
+  for placed in drawn {
+    lines.append(["\t", "  # a, b -> c", "{spell_indent(placed.indent)}{placed.row.write()}"])
+    kind = kind_of(placed.row.arrow)
+    if (placed.indent == :flush or kind == "arrow") and kinds.all(earlier => earlier == kind) {
+      kinds.push(kind)
+    } else {
+      refused.push(lines.size)
+    }
+  }
+
+  expect error_lines(lines) == refused
+}
+
+test "names that run on to a new line are refused, unless they look just like the first" (
+  row: Row,
+  rest: Uses,
+  indent: Indent,
+) {
+  (between, kind) = each((", ", "comma"), ("\t", "tab"))
+  names = rest.map(use => spell(use, listed[row.user.file])).join(between)
+  looks_the_same =
+    indent == :flush and kind_of(row.arrow) == (if rest.size > 1 { kind } else { "comma" })
+  if not looks_the_same {
+    expect error_lines(["{row.write()},", "{spell_indent(indent)}{names}"]) == [2]
+  }
+}
