@@ -29,8 +29,8 @@ pub fn read(pasted: Sources) -> Reading {
   claim result.has_errors() or any asset in result.project.assets { asset.is_shipped }
 
   // No reference is lost. If its user isn't listed, what it names ships.
-  claim every line in lines_of(:references, pasted.references) {
-    if references.split(line.text) is some((source, used)) {
+  claim result.has_errors() or every line in lines_of(:references, pasted.references) {
+    if references.split(line.text) is some((source, _, used)) {
       every to, target in result.project.assets {
         if references.names(used, source, paths.key(target.path)) {
           (target.is_shipped
@@ -42,10 +42,12 @@ pub fn read(pasted: Sources) -> Reading {
             }
         }
       }
-    } else {
-      result.has_errors()
     }
   }
+
+  // A line that looks like the rest of the one above is never taken for a new reference.
+  claim result.has_errors()
+    or references.are_laid_out_alike(lines_of(:references, pasted.references))
 
   // No pattern is lost.
   claim result.project.patterns.size == lines_of(:patterns, pasted.patterns).size
@@ -73,8 +75,8 @@ pub fn read(pasted: Sources) -> Reading {
   prove every reference in found.between { links.targets[reference.from].has(reference.to) }
   prove every file in found.from_outside { assets[file].is_shipped }
   prove every file, asset in assets { paths.key(asset.path) == catalog.keys[file] }
-  prove every line in lines_of(:references, pasted.references) {
-    if references.split(line.text) is some((source, used)) {
+  prove has_error(problems) or every line in lines_of(:references, pasted.references) {
+    if references.split(line.text) is some((source, _, used)) {
       every to, target in assets {
         if references.names(used, source, catalog.keys[to]) {
           (target.is_shipped or catalog.keys.has(paths.key(source)))

@@ -6,6 +6,13 @@ import ./sources { Line, Problem, has_error, lines_of, unquote }
 
 const list_separators = ascii_set(",\t")
 
+// What parts a line's user from the rest.
+pub table Separator | noun: Str {
+  arrow             | "an arrow"
+  tab               | "a tab"
+  comma             | "a comma"
+}
+
 // `from_outside` has the files that are used by something that isn't in the file list. Nothing
 // says that it's unused, so they have to stay.
 pub data Found { between: Set<Reference> = Set(), from_outside: List<Size> = [] }
@@ -36,40 +43,53 @@ spec fn Found.is_among(self, file_count: Size) -> Bool {
     and every reference in @between { reference.from < file_count and reference.to < file_count }
 }
 
+// Every line is a reference, all have the same separator, and only one with an arrow is indented.
+pub spec fn are_laid_out_alike(lines: [Line]) -> Bool {
+  every line in lines {
+    split(line.text) is some((_, separator, _))
+      and (separator == :arrow or not line.is_indented)
+      and split(lines[0].text) is some((_, first, _))
+      and separator == first
+  }
+}
+
 pub fn read(pasted: Str, catalog: Catalog, edit problems: List<Problem>) -> Found {
-  claim every line in lines_of(:references, pasted) {
-    if split(line.text) is some((source, used)) {
+  claim has_error(problems) or every line in lines_of(:references, pasted) {
+    if split(line.text) is some((source, _, used)) {
       result.has_uses(catalog.keys, paths.key(source), source, used)
     }
   }
 
-  claim every line in lines_of(:references, pasted) {
-    if split(line.text) is none { has_error(problems) }
-  }
+  claim has_error(problems) or are_laid_out_alike(lines_of(:references, pasted))
 
   claim result.is_among(catalog.keys.size)
   claim (old problems).is_prefix_of(problems)
 
-  var found = Found {}
+  var found = Found {}, list_separator: Separator? = none
   lines = lines_of(:references, pasted)
   for at, line in lines {
-    invariant every done in 0..at {
-      if split(lines[done].text) is some((source, used)) {
+    invariant has_error(problems) or every done in 0..at {
+      if split(lines[done].text) is some((source, _, used)) {
         found.has_uses(catalog.keys, paths.key(source), source, used)
       }
     }
 
-    invariant every done in 0..at {
-      if split(lines[done].text) is none { has_error(problems) }
-    }
+    invariant has_error(problems) or are_laid_out_alike(lines[..at])
+    invariant has_error(problems) or at == 0 or list_separator == split(lines[0].text)?.1
 
     invariant found.is_among(catalog.keys.size) and (old problems).is_prefix_of(problems)
 
-    (source, used) = split(line.text) else {
+    (source, separator, used) = split(line.text) else {
       problems.push(line.error("Write a file and what it uses, as in “a.scene -> b.png, c.png”."))
       continue
     }
 
+    if wrap_error(line, separator, list_separator else separator) is some(message) {
+      problems.push(line.error(message))
+      continue
+    }
+
+    list_separator = separator
     targets = find_targets(used, source, catalog, line, edit problems)
     users = catalog.named(source)
     if users.is_empty() {
@@ -84,6 +104,18 @@ pub fn read(pasted: Str, catalog: Catalog, edit problems: List<Problem>) -> Foun
   }
 
   found
+}
+
+// If a line is really the rest of the one above, its first name would be taken for a user.
+fn wrap_error(line: Line, separator: Separator, expected: Separator) -> Text? {
+  advice = "If it's the rest of the line above, join the two. If not,"
+  if line.is_indented and separator != :arrow {
+    "This line starts with a space or a tab. {advice} start it with the file that uses the others."
+  } else if separator != expected {
+    "This line has {separator.noun} where the first reference has {expected.noun}. {advice} put {expected.noun} after its first name."
+  } else {
+    none
+  }
 }
 
 fn Found.add(edit self, users: [Size], targets: [Size]) {
@@ -104,23 +136,29 @@ fn Found.add(edit self, users: [Size], targets: [Size]) {
   }
 }
 
-// Gives the user, and the text that names what it uses.
-pub fn split(written: Str) -> (Str, Str)? {
+// Gives the user, what follows it, and the text that names what it uses.
+pub fn split(written: Str) -> (Str, Separator, Str)? {
   claim if written == written.trim()
       and not written.has('"')
       and written.cut_text("->") is (user, some(named)) {
-    result is none or result == some((user.trim(), named.trim()))
+    result is none or result == some((user.trim(), Separator.arrow, named.trim()))
   }
 
   line = unquote(written)
 
   // A separator that's inside the first name's quotes is part of that name.
   rest = line.strip_prefix("\"")?.cut('"').1 else line
-  separator = try ["->", "→", "\t", ","].first_where(it => rest.contains(it))
-  (_, some(used)) = rest.cut_text(separator) else return none
-  source = line[..line.size - used.size - separator.size]
+  mark = try ["->", "→", "\t", ","].first_where(it => rest.contains(it))
+  (_, some(used)) = rest.cut_text(mark) else return none
+  source = line[..line.size - used.size - mark.size]
   if source.is_blank() or used.contains("->") or used.contains("→") { return none }
-  (unquote(source), unquote(used))
+  (unquote(source), separator_of(mark), unquote(used))
+}
+
+table separator_of(mark: Str) -> Separator {
+  "\t" => :tab
+  ","  => :comma
+  else => :arrow
 }
 
 // Commas and tabs part the names, but a comma may also be in a name. If both fit, both count.

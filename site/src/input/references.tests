@@ -56,7 +56,12 @@ fn Row.mentions(self, file: Int) -> Bool {
   written.replace("e\u{301}", "é").replace(" ", "").contains(name.replace(" ", ""))
 }
 
-test "no reference is lost however it's written, and none is made up" (rows: List<Row>) {
+test "no reference is lost however it's written, and none is made up" (
+  drawn: List<Row>,
+  arrow: Arrow,
+) {
+  rows =
+    drawn.map(row => if kind_of(row.arrow) == kind_of(arrow) { row } else { Row { ..row, arrow } })
   checked = read_lines(rows.map(row => row.write()) + ["# The end."])
   targets = checked.project.links.targets
   expect checked.problems.is_empty()
@@ -115,6 +120,14 @@ test "a reference that runs on to a second line is refused" {
     "boot.scene,a.png,\n  b.png,c.png",
   )
   expect complaints(Sources { ..five_files, references }) == ["error in references 2"]
+}
+
+test "an error says how to mend a line that may have run on" {
+  references = "boot.scene\ta.png\n\tb.png\tc.png\nb.png -> c.png"
+  expect reading.read(Sources { ..five_files, references }).problems.map(it => it.message) == [
+    "This line starts with a space or a tab. If it's the rest of the line above, join the two. If not, start it with the file that uses the others.",
+    "This line has an arrow where the first reference has a tab. If it's the rest of the line above, join the two. If not, put a tab after its first name.",
+  ]
 }
 
 test "a line may end in commas, and one with either arrow may be indented" {

@@ -31,7 +31,8 @@ pub spec fn has_error(problems: [Problem]) -> Bool {
   any problem in problems { problem.severity == :error }
 }
 
-pub data Line { part: Part, number: Size, text: Str }
+// The text is trimmed, so `is_indented` says whether it started with a space or a tab.
+pub data Line { part: Part, number: Size, text: Str, is_indented: Bool }
 
 pub fn Line.error(self, message: Str) -> Problem {
   Problem { part: @part, line: @number, severity: :error, message }
@@ -53,7 +54,8 @@ pub fn lines_of(part: Part, pasted: Str) -> List<Line> {
   for at, whole in pasted.trim_prefix("\u{feff}").lines() {
     text = whole.trim()
     if text == "" or text == "#" or text.starts_with("# ") { continue }
-    lines.push(Line { part, number: at + 1, text })
+    is_indented = whole.starts_with(" ") or whole.starts_with("\t")
+    lines.push(Line { part, number: at + 1, text, is_indented })
   }
 
   lines

@@ -22,7 +22,7 @@ table title(part: Part) -> Str {
 
 table hint(part: Part) -> Str {
   :files      => "A path and a size on each line, in either order. Sizes are in bytes, or have a unit."
-  :references => "A file, an arrow, and the files that it uses. A tab or a comma can be the arrow."
+  :references => "A file, an arrow, and the files that it uses. Or use tabs or commas throughout."
   :shipped    => "Where the game starts: files, folders or wildcards. All that they lead to is safe."
   :patterns   => "The names that scripts build. Paste a format string, a wildcard or the expression."
 }
