@@ -184,3 +184,32 @@ test "names that run on to a new line are refused, unless they look just like th
     expect error_lines(["{row.write()},", "{spell_indent(indent)}{names}"]) == [2]
   }
 }
+
+const rocks = Sources {
+  files: """
+    boot.scene 1
+    art/rocks/a.png 20
+    art/rocks/big/b.png 300
+    art/rocks_old/c.png 4
+    art/old.scene 5
+    """,
+  shipped: "boot.scene",
+}
+
+test "a reference to a folder or a wildcard protects all that it covers" {
+  name = each("art/rocks/", `Art\Rocks`, "art/rocks/**/*.png")
+  pasted = Sources { ..rocks, references: "boot.scene -> {name}" }
+  expect queued(pasted) == ["art/old.scene 5", "art/rocks_old/c.png 4"]
+  expect complaints(pasted).is_empty()
+}
+
+test "a name that covers nothing is a warning" {
+  pasted = Sources { ..rocks, references: "boot.scene -> art/sand/" }
+  expect complaints(pasted) == ["warning in references 1"] and queued(pasted).size == 4
+}
+
+test "a folder may be beside its user, which then holds its files, but an empty name isn't one" {
+  pasted = Sources { ..rocks, references: "art/old.scene -> rocks/," }
+  expect queued(pasted) == ["art/old.scene 325", "art/rocks_old/c.png 4"]
+  expect complaints(pasted).is_empty()
+}
