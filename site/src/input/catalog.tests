@@ -137,3 +137,36 @@ test "listing one more file never stops another from shipping" (steps: Steps, ex
   after = Sources { ..before, files: "{before.files}\n{path} 1" }
   expect reading.read(after).project.assets.starts_with(reading.read(before).project.assets)
 }
+
+// The user's own folder is never a wildcard, even if it's named like one.
+table Home | folder: Str | parent: Str? {
+  top      | ""          | none
+  shallow  | "a/"        | ""
+  deep     | "ab/b/"     | "ab/"
+  starred  | "*/"        | ""
+  queried  | "a/a?/"     | "a/"
+}
+
+test "a file uses just what its name covers, from the top and from its folder" (
+  steps: Steps,
+  home: Home,
+  climbs: Bool,
+  ends_in_slash: Bool,
+) {
+  line = line_of(steps)
+  listed = ["{home.folder}user"] + tree("", 0) + tree("*/", 2) + tree("a/a?/", 2)
+  starts: List<Str?> = if climbs { [home.parent] } else { ["", home.folder] }
+  covered = listed.filter(
+    path => starts.any(
+      start => start is some(folder)
+        and path.strip_prefix(folder) is some(inner)
+        and names(line, inner)
+    )
+  )
+
+  name = "{if climbs { "../" } else { "" }}{line}{if ends_in_slash { "/" } else { "" }}"
+  files = listed.map(path => "{path} 1").join("\n")
+  checked = reading.read(Sources { files, references: "{listed[0]} -> {name},", shipped: "b.x" })
+  expect checked.project.links.targets[0].sorted().map(file => listed[file]) == covered
+  expect checked.problems.map(it => it.severity) == if covered.is_empty() { [:warning] } else { [] }
+}

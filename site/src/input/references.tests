@@ -213,3 +213,16 @@ test "a folder may be beside its user, which then holds its files, but an empty 
   expect queued(pasted) == ["art/old.scene 325", "art/rocks_old/c.png 4"]
   expect complaints(pasted).is_empty()
 }
+
+test "a wildcard covers a name with commas, wherever in the name it is" {
+  file = each(0..listed.size)
+  letters = listed[file].chars.list()
+  (gap, wildcard) = (each(0..letters.size), each("?", "*"))
+  var name = ""
+  for at, letter in letters {
+    name.add(if at == gap { wildcard } else { "{letter}" })
+  }
+
+  checked = read_lines(["main -> {name}"])
+  expect checked.project.links.targets[listed.size].has(file) and checked.problems.is_empty()
+}
