@@ -21,3 +21,21 @@ pub fn studio(levels: Int) -> Sources {
 }
 
 fn path(level: Int, part: Int) -> Text { "Assets/Levels/Level_{level}/Props/Piece_{part}.prefab" }
+
+// Each of 1,000 scenes refers to the 49 files in a folder of its own, and only the first ships.
+// In `used`, an N stands for the scene's number.
+pub fn scenes_with_folders(used: Str) -> Sources {
+  var made = Sources {
+    files: "boot.scene 1\n",
+    references: "boot.scene -> levels/l1.scene\n",
+    shipped: "boot.scene",
+  }
+
+  for level in 1..=1000 {
+    made.files.add("levels/l{level}.scene 1\n")
+    for part in 0..49 { made.files.add("art/l{level}/{part}.png 10\n") }
+    made.references.add("levels/l{level}.scene -> {used.replace("N", "{level}")}\n")
+  }
+
+  made
+}

@@ -5,22 +5,34 @@ import ../rules/project { Asset }
 import ../rules/wildcards { Wildcard, fits }
 
 const word_breaks = ascii_set(" \t\"/\\")
+const wildcard_marks = ascii_set("*?")
 
 // Two paths may differ only by case, and a name then stands for both, even if one is a folder.
 pub type Catalog {
   pub readonly keys: List<Text>,
   by_key: Map<Text, List<Size>>,
+  // The files, sorted by their keys.
+  in_order: List<Size>,
   folder_keys: Set<Text>,
   // For each word that's before a comma in some path, the most commas from there to a path's end.
   commas_after: Map<Text, Size>,
+  most_commas: Size,
 }
-  claim is_index(@by_key, @keys)
+  claim is_index(@by_key, @keys) and is_in_order(@in_order, @keys)
   claim every key in @keys { paths.has_folders_of(@folder_keys, key) }
 
 spec fn is_index(by_key: Map<Text, List<Size>>, keys: [Text]) -> Bool {
   (every file in 0..keys.size { by_key.get(keys[file]) is some(files) and files.has(file) })
     and every key, files in by_key {
       every file in files { file < keys.size and keys[file] == key }
+    }
+}
+
+spec fn is_in_order(files: [Size], keys: [Text]) -> Bool {
+  (every file in 0..keys.size { files.has(file) })
+    and (every file in files { file < keys.size })
+    and every later in 0..files.size {
+      every earlier in 0..later { keys[files[earlier]] <= keys[files[later]] }
     }
 }
 
@@ -36,7 +48,11 @@ pub fn Catalog.new(assets: [Asset]) -> Catalog {
     by_key.get_or_insert(key, []).push(file)
   }
 
-  Catalog { folder_keys: paths.folders_of(keys), commas_after: count_commas(keys), keys, by_key }
+  var in_order = List.filled_by(keys.size, file => Size(file))
+  in_order.sort_with((one, other) => keys[one] < keys[other])
+  commas_after = count_commas(keys)
+  most_commas = commas_after.values().max() else 0
+  Catalog { folder_keys: paths.folders_of(keys), keys, by_key, in_order, commas_after, most_commas }
 }
 
 fn count_commas(keys: [Text]) -> Map<Text, Size> {
@@ -61,7 +77,9 @@ fn last_word(piece: Str) -> Text {
 // How many commas a listed name could have, if this is all of it up to the first. Trying no more
 // than that keeps a long line of references quick.
 pub fn Catalog.most_commas_after(self, piece: Str) -> Size {
-  if @commas_after.is_empty() { 0 } else { @commas_after.get(last_word(piece)) else 0 }
+  if @commas_after.is_empty() { return 0 }
+  word = last_word(piece)
+  if word.find_in(wildcard_marks) is none { @commas_after.get(word) else 0 } else { @most_commas }
 }
 
 pub fn Catalog.named(self, name: Str) -> List<Size> {
@@ -74,26 +92,41 @@ pub fn Catalog.named(self, name: Str) -> List<Size> {
 // The line, read as a wildcard, fits the file or a folder that it's in. Both are given as keys.
 pub spec fn covers(line: [u8], path: [u8]) -> Bool { fits(line, 0, path, 0, '/') }
 
+// The same, for the rest of a path after a folder, whose own name isn't read as a wildcard.
+pub spec fn covers_from(folder: [u8], line: [u8], path: [u8]) -> Bool {
+  path.starts_with(folder) and covers(line, path[folder.size..])
+}
+
 // The files that a path, a folder or a wildcard such as levels/**/*.scene stands for.
 pub fn Catalog.covered_by(self, name: Str) -> List<Size> {
   claim every file in result { file < @keys.size }
   claim every file, key in @keys { result.has(file) == covers(paths.key(name), key) }
 
-  line = paths.key(name)
-  is_plain_path = not (line.has('*') or line.has('?') or @folder_keys.has(line))
-  if is_plain_path {
-    prove every key in @keys { covers(line, key) == (key == line) } by {
-      wildcards.plain_text_fits_itself(line, key, '/')
-    }
+  @covered_from("", paths.key(name))
+}
 
-    return @by_key.get(line) else []
-  }
+pub fn Catalog.covered_from(self, folder: Str, line: Str) -> List<Size> {
+  claim every file in result { file < @keys.size }
+  claim every file, key in @keys { result.has(file) == covers_from(folder, line, key) }
+
+  fixed_size = line.find_in(wildcard_marks) else line.size
+  start = "{folder}{line[..fixed_size]}"
+  if fixed_size == line.size and not @folder_keys.has(start) { return @by_key.get(start) else [] }
 
   wildcard = Wildcard(line, '/')
   var covered = List<Size>()
-  for file, key in @keys {
-    if wildcard.matches(key) { covered.push(file) }
+  for file in @starting_with(start) {
+    if wildcard.matches(@keys[file][folder.size..]) { covered.push(file) }
   }
 
   covered
+}
+
+// Thousands of references may each name a folder, so none of them should have to try every file.
+fn Catalog.starting_with(self, start: Str) -> [Size] {
+  claim every file in result { file < @keys.size }
+  claim every file, key in @keys { result.has(file) == key.starts_with(start) }
+
+  rest = @in_order[@in_order.partition_point(file => @keys[file] < start)..]
+  rest[..rest.partition_point(file => @keys[file].starts_with(start))]
 }

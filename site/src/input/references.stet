@@ -1,7 +1,7 @@
 // Reads the references, of which each line has a file and then the files that it uses.
 import ../rules/links { Reference }
 import ../rules/paths
-import ./catalog { Catalog }
+import ./catalog { Catalog, covers, covers_from }
 import ./sources { Line, Problem, has_error, lines_of, unquote }
 
 const list_separators = ascii_set(",\t")
@@ -17,9 +17,10 @@ pub table Separator | noun: Str {
 // says that it's unused, so they have to stay.
 pub data Found { between: Set<Reference> = Set(), from_outside: List<Size> = [] }
 
-// A name may be from the project's top or from its user's folder.
+// A name covers what a shipped line would, from the project's top and from its user's folder.
 spec fn could_mean(name: Str, source: Str, key: Text) -> Bool {
-  key == paths.key(name) or key == paths.key(beside(source, name))
+  (folder, rest) = beside(source, name, paths.key(name))
+  name != "" and (covers(paths.key(name), key) or covers_from(folder, rest, key))
 }
 
 // One of the names in `used` could mean the file with this key.
@@ -196,12 +197,24 @@ fn find_targets(
   targets
 }
 
-// If a name fits from both places, both files count.
+// If a name fits from both places, the files in both count.
 fn resolve(name: Str, source: Str, catalog: Catalog) -> List<Size> {
   claim every file, key in catalog.keys { result.has(file) == could_mean(name, source, key) }
   claim every file in result { file < catalog.keys.size }
 
-  catalog.named(name) + catalog.named(beside(source, name))
+  if name == "" { return [] }
+  line = paths.key(name)
+  (folder, rest) = beside(source, name, line)
+  catalog.covered_from("", line) + catalog.covered_from(folder, rest)
 }
 
-fn beside(source: Str, name: Str) -> Text { "{source}/../{name}" }
+// Where a name leads from its user's folder, as a key in two parts. The first is what's left of
+// that folder after any `..`, and only the second, which is from the name, can be a wildcard.
+fn beside(source: Str, name: Str, name_key: Str) -> (Text, Str) {
+  claim "{result.0}{result.1}" == paths.key("{source}/../{name}")
+
+  whole = paths.key("{source}/../{name}")
+  var rest = name_key
+  while rest.strip_prefix("../") is some(inner) { rest = inner }
+  if whole.strip_suffix(rest) is some(folder) { (folder, rest) } else { (whole, "") }
+}

@@ -1,4 +1,5 @@
 // Writes drawn references in each way that a tool might, and reads them back.
+import ../large
 import ../rules/paths
 import ./outcomes { complaints, queued }
 import ./reading
@@ -212,6 +213,12 @@ test "a folder may be beside its user, which then holds its files, but an empty 
   pasted = Sources { ..rocks, references: "art/old.scene -> rocks/," }
   expect queued(pasted) == ["art/old.scene 325", "art/rocks_old/c.png 4"]
   expect complaints(pasted).is_empty()
+}
+
+test "each of 1,000 scenes holds just its own folder" {
+  set_time_limit(120s)
+  clusters = queued(large.scenes_with_folders(each("art/lN/", "../art/lN/*.png")))
+  expect clusters.size == 999 and clusters.all(cluster => cluster.ends_with(".scene 491"))
 }
 
 test "a wildcard covers a name with commas, wherever in the name it is" {

@@ -29,7 +29,7 @@ table hint(part: Part) -> Str {
 
 table example(part: Part) -> Str {
   :files      => "levels/harbor.scene 38 MB\nart/rock.png,2400000"
-  :references => "levels/harbor.scene -> art/rock.png, art/sea.mat"
+  :references => "levels/harbor.scene -> art/sea.mat, art/rocks/"
   :shipped    => "game/boot.scene\nlevels/chapter_*.scene"
   :patterns   => "sfx/step_\{surface}_%02d.wav  # footsteps.lua:41\n\"icons/\" + item.name"
 }

@@ -62,6 +62,20 @@ test "the browser asks before lists that aren't saved are left behind, and only 
   expect tab.browser_messages() == ["Leave site?"]
 }
 
+test "deleting a scene frees the folder that it refers to, and the scene goes first" {
+  tab = open_saved(Sources {
+    files: "boot.scene 1\nart/rocks/a.png 20\nart/rocks/big/b.png 300\nart/rocks_old/c.png 4\nart/old.scene 5",
+    references: "art/old.scene -> rocks/,",
+    shipped: "boot.scene",
+  })
+
+  expect queue(tab) == ["old.scene 325 B", "c.png 4 B"]
+  tab.click("Delete cluster")
+  tab.click("Removal list")
+  expect tab.is_visible("Removing 3 files frees 325 B")
+  expect tab.texts(css("td .file-link"))[0] == "art/old.scene"
+}
+
 test "a new reference takes a file off the removal list" {
   tab = with_own_project()
   tab.click("Delete cluster")
@@ -278,9 +292,7 @@ test "a yes can't delete what another tab kept while the question was open" {
   expect totals(first).ends_with("606 MB 11 files, 0 B 0 files, 896 MB 21 files, 0 B 0 files")
 }
 
-test "a project of 50,000 files is read and worked through" {
-  set_time_limit(300s)
-  pasted = large.studio(500)
+fn build_from_files(pasted: Sources) -> BrowserTab {
   tab = open_tab("/")
   tab.click("Paste in your own project")
   for part in Part.all {
@@ -289,6 +301,21 @@ test "a project of 50,000 files is read and worked through" {
   }
 
   tab.click("Build the queue")
+  tab
+}
+
+test "1,000 scenes may each refer to a folder" {
+  set_time_limit(300s)
+  tab = build_from_files(large.scenes_with_folders("art/lN/"))
+  expect tab.texts(css(".clusters h2")).join("").lower_ascii() == "999 clusters, largest first"
+  expect totals(tab).ends_with("49,950 files, 0 B 0 files")
+  expect tab.texts(css(".entry-size"))[0] == "491 B"
+    and tab.texts(css(".entry-facts"))[0] == "50 files"
+}
+
+test "a project of 50,000 files is read and worked through" {
+  set_time_limit(300s)
+  tab = build_from_files(large.studio(500))
   expect tab.texts(css(".clusters h2")).join("").lower_ascii() == "499 clusters, largest first"
   tab.click("Delete cluster")
   expect totals(tab)
