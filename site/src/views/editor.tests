@@ -325,3 +325,37 @@ test "a project of 50,000 files is read and worked through" {
   tab.click(css(".list-files button", text: "Clear"))
   expect tab.value("Files") == ""
 }
+
+const five_files = Sources {
+  files: "boot.scene 1\na.png 2\nb.png 30\nc.png 400\nold.png 7",
+  references: "boot.scene -> a.png",
+  shipped: "boot.scene",
+}
+
+const three_files = "boot.scene 1\na.png 2\nold.png 7"
+
+fn removal_list(tab: BrowserTab) -> List<Text> {
+  tab.click("Removal list")
+  tab.texts(css("td .file-link")).sorted()
+}
+
+test "building from half a file list asks before it forgets the other half's deletions" {
+  tab = open_saved(five_files)
+  for _ in 0..3 { tab.click("Delete cluster") }
+  change(tab, "Files", three_files)
+  expect tab.is_visible("Forget 2 files on the removal list?")
+  tab.click("Cancel")
+  expect tab.value("Files") == three_files
+  tab.click("Removal list")
+  expect tab.is_visible("Removing 3 files frees 437 B")
+  tab.click("Undo")
+  expect removal_list(tab) == ["b.png", "c.png"]
+  tab.click("Redo")
+
+  tab.click("Project")
+  tab.click("Build the queue")
+  tab.click("Forget and build")
+  expect removal_list(tab) == ["old.png"] and tab.is_visible("Removing 1 file frees 7 B")
+  change(tab, "Files", five_files.files)
+  expect queue(tab) == ["c.png 400 B", "b.png 30 B"]
+}
