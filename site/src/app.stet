@@ -4,6 +4,7 @@ import widgets/tabs
 import widgets/toasts
 import widgets/tooltips
 import ./cleanup
+import ./input/reading
 import ./keys
 import ./navigation { Screen }
 import ./views/editor { Editor }
@@ -18,6 +19,13 @@ import ./views/space { Space }
 // No button or key deletes a doubtful file without a yes, including any that's added later.
 claim before cleanup.delete(files) {
   dialog.confirm returned true or every file in files { not cleanup.is_doubtful(file) }
+}
+
+// No build forgets the deletion of a file that's no longer listed without a yes.
+claim before cleanup.use_sources(pasted) {
+  dialog.confirm returned true
+    or cleanup.is_sample
+    or every path in cleanup.decisions.deleted { reading.read(pasted).project.lists(path) }
 }
 
 view Page() {
