@@ -111,7 +111,23 @@ pub fn Catalog.covered_from(self, folder: Str, line: Str) -> List<Size> {
 
   fixed_size = line.find_in(wildcard_marks) else line.size
   start = "{folder}{line[..fixed_size]}"
-  if fixed_size == line.size and not @folder_keys.has(start) { return @by_key.get(start) else [] }
+  if fixed_size == line.size and not @folder_keys.has(start) {
+    prove every key in @keys { covers_from(folder, line, key) == (key == start) } by {
+      if key.starts_with(folder) {
+        wildcards.plain_text_fits_itself(line, key.bytes[folder.size..], '/')
+      }
+    }
+
+    return @by_key.get(start) else []
+  }
+
+  prove every key in @keys {
+    if covers_from(folder, line, key) { key.starts_with(start) }
+  } by {
+    if key.starts_with(folder) {
+      wildcards.fixed_start_is_next(line, key.bytes[folder.size..], '/', fixed_size)
+    }
+  }
 
   wildcard = Wildcard(line, '/')
   var covered = List<Size>()

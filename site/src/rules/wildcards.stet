@@ -94,6 +94,14 @@ pub proof fn plain_text_fits_itself(text: [u8], path: [u8], ender: u8) {
   fixed_part_is_next(text, 0, path, 0, ender, text.size)
 }
 
+// A path that fits starts with all that's before the first `*` or `?`.
+pub proof fn fixed_start_is_next(text: [u8], path: [u8], ender: u8, size: Int) {
+  require 0 <= size <= text.size and every at in 0..size { text[at] is not '*' | '?' }
+  claim if fits(text, 0, path, 0, ender) { path.starts_with(text[..size]) }
+
+  fixed_part_is_next(text, 0, path, 0, ender, size)
+}
+
 // Only the latest star is ever tried again, since it can take whatever an earlier one could have.
 fn search(wildcard: [u8], path: [u8], ender: u8) -> Bool {
   claim result == fits(wildcard, 0, path, 0, ender)
