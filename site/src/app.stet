@@ -24,8 +24,7 @@ claim before cleanup.delete(files) {
 // No build forgets the deletion of a file that's no longer listed without a yes.
 claim before cleanup.use_sources(pasted) {
   dialog.confirm returned true
-    or cleanup.is_sample
-    or every path in cleanup.decisions.deleted { reading.read(pasted).project.lists(path) }
+    or cleanup.carried.unlisted_deletions(reading.read(pasted).project).is_empty()
 }
 
 view Page() {

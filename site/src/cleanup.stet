@@ -42,22 +42,24 @@ pub live decisions = Decisions {
   deleted: paths_of(@review.removals, @project),
 }
 
+// What newer lists start from.
+pub live carried = if @is_sample { Decisions {} } else { @decisions }
+
 pub live place: Size = min(@chosen_place, max(@review.queue.size - 1, 0))
 pub live open_cluster = @review.queue.get(@place)
 pub live can_undo = @history.can_undo()
 pub live can_redo = @history.can_redo()
 
-// Decisions carry over, except from the sample. It returns how many files had to come off the
-// removal list.
+// It returns how many files that are still listed had to come off the removal list.
 pub fn use_sources(pasted: Sources) -> Size {
   proved require not reading.read(pasted).has_errors()
 
   if pasted == @sources { return 0 }
 
-  var carried = if @is_sample { Decisions {} } else { copy @decisions }
+  var next = copy @carried
   @saved_sources.set(record, pasted)
-  rescued = carried.carry_over(@project)
-  @saved_decisions.set(record, carried)
+  rescued = next.carry_over(@project)
+  @saved_decisions.set(record, next)
   @history.clear()
   rescued
 }

@@ -61,7 +61,9 @@ pub action load(part: Part, file: File) {
   }
 }
 
-pub fn build_queue() {
+pub action build_queue() {
+  skip if running
+
   checked = reading.read(@draft)
   if checked.has_errors() {
     @refusal = checked.problems
@@ -69,6 +71,17 @@ pub fn build_queue() {
   }
 
   @refusal = none
+  unlisted = cleanup.carried.unlisted_deletions(checked.project)
+  if not unlisted.is_empty() {
+    // Another tab could change the lists or delete more while the question is open.
+    asked_about = copy @draft
+    if not await confirm_forgetting(unlisted.size) { return }
+    if @draft != asked_about or cleanup.carried.unlisted_deletions(checked.project) != unlisted {
+      toasts.show("The project changed while you were being asked. Build it again.", kind: :warning)
+      return
+    }
+  }
+
   rescued = cleanup.use_sources(@draft)
   navigation.show_cluster(0)
   if rescued > 0 {
@@ -78,6 +91,15 @@ pub fn build_queue() {
       duration: 0s,
     )
   }
+}
+
+fn confirm_forgetting(count: Size) -> Bool {
+  await dialog.confirm(
+    "Forget {words.files(count)} on the removal list?",
+    detail: "Files that aren't in the new file list will be forgotten, with no Undo. If they're listed again, they start undecided.",
+    accept: "Forget and build",
+    is_destructive: true,
+  )
 }
 
 pub action forget_project() {

@@ -16,6 +16,15 @@ fn Decisions.choice(self, path: Str) -> Choice {
   if @kept.has(path) { :keep } else if @deleted.has(path) { :delete } else { :undecided }
 }
 
+// The deletions that would be forgotten, because the project has no file with just that path.
+pub fn Decisions.unlisted_deletions(self, project: Project) -> List<Text> {
+  claim every path in @deleted { result.has(path) != project.lists(path) }
+  claim every path in result { @deleted.has(path) }
+
+  listed = Set.of(project.assets.map(asset => asset.path))
+  @deleted.keys().filter(path => not listed.has(path))
+}
+
 // Fits the decisions to a newer project. It returns how many files had to come off the removal
 // list.
 pub fn Decisions.carry_over(edit self, project: Project) -> Size {

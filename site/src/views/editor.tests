@@ -359,3 +359,41 @@ test "building from half a file list asks before it forgets the other half's del
   change(tab, "Files", five_files.files)
   expect queue(tab) == ["c.png 400 B", "b.png 30 B"]
 }
+
+test "a deleted path that's spelled another way is asked about, and a kept one isn't" {
+  tab = open_saved(five_files, deleted: ["old.png"])
+  tab.click("Keep cluster")
+  change(tab, "Files", "boot.scene 1\na.png 2\nOld.png 7")
+  expect tab.is_visible("Forget 1 file on the removal list?")
+  tab.press("escape")
+  tab.reload()
+  expect removal_list(tab) == ["old.png"]
+}
+
+test "there's no question about lists that have an error, or when leaving the sample" {
+  tab = open_tab("/")
+  tab.click("Delete all but the doubtful (514 MB)")
+  tab.click("Paste in your own project")
+  for part in Part.all { tab.type(title(part), five_files.text(part)) }
+  tab.click("Build the queue")
+  expect queue(tab) == ["c.png 400 B", "b.png 30 B", "old.png 7 B"]
+
+  tab.click("Delete cluster")
+  change(tab, "Files", "{three_files}\nb.png")
+  expect tab.count(css(".problems .danger")) == 1 and not tab.is_visible("Forget and build")
+}
+
+test "a yes doesn't forget what another tab deleted while the question was open" {
+  first = open_saved(five_files, deleted: ["c.png"])
+  second = open_tab("/")
+  change(first, "Files", three_files)
+  expect first.is_visible("Forget 1 file on the removal list?")
+  second.click("Delete cluster")
+  test_tabs.wait(1s)
+  first.click("Forget and build")
+  expect first.is_visible("The project changed while you were being asked. Build it again.")
+  first.click("Build the queue")
+  expect first.is_visible("Forget 2 files on the removal list?")
+  first.click("Cancel")
+  expect removal_list(first) == ["b.png", "c.png"]
+}
