@@ -30,6 +30,10 @@ test "numbers and letters in a name aren't taken for its size" {
   expect entries("300\tb side.ogg") == [("b side.ogg", 300)]
 }
 
+test "a list whose sizes all have a unit needs no tabs" {
+  expect entries("1 B boot.scene\n2.4 MB old.png") == [("boot.scene", 1), ("old.png", 2_400_000)]
+}
+
 test "a line that can't be read is an error" {
   line = each(
     "a.png",

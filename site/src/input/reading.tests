@@ -1,4 +1,4 @@
-import ./outcomes { complaints }
+import ./outcomes { complaints, queued }
 
 const base = Sources {
   files: "main.scene 1\nold/a.scene 2\nold/b.png 4\nold/B.png 8\nold/c, d.png 16",
@@ -108,6 +108,24 @@ test "a pattern keeps its note, and one that matches nothing is pointed out" {
   expect read(pasted).project.matches == [[], [], [0], [0], [0]]
   expect read(pasted).project.patterns[0].note == "ui.lua:4"
   expect complaints(pasted) == ["warning in patterns 2"]
+}
+
+const counted = Sources {
+  files: "1 ./boot.scene\n20 ./a.png\n7 ./old.png\n28 total",
+  references: "boot.scene -> a.png",
+  shipped: "boot.scene",
+}
+
+test "the total that wc -c prints isn't a file" {
+  expect complaints(counted) == ["warning in files 4"] and queued(counted) == ["old.png 7"]
+  expect read(counted).project.assets.map(asset => asset.bytes) == [1, 20, 7]
+}
+
+test "a name's first word isn't taken for a unit in what wc -c prints" {
+  expect complaints(Sources { ..counted, files: "{counted.files}\n300 b side.ogg" })
+    == ["warning in files 4", "error in files 5"]
+  expect queued(Sources { ..counted, files: "{counted.files}\n300\tb side.ogg" })
+    == ["b side.ogg 300", "old.png 7"]
 }
 
 test "no pasted text makes the reader panic" (pasted: Sources) { _ = read(pasted) }
