@@ -83,3 +83,36 @@ test "a list reads back as it was written, though its names look like sizes" (
 
   expect entries(pasted) == expected
 }
+
+const first_words: List<Text> = ["a", "2", "b", "k", "MB", "KiB", "PB", "total", "Total", "bytes"]
+const unit_words: List<Text> = ["b", "k", "MB", "KiB", "PB"]
+
+type FirstWord = Int where 0 <= it < first_words.size
+type Counted { first_word: FirstWord, rest: Name?, is_dotted: Bool, bytes: u32 }
+
+test "what wc -c prints gives just the files that it counted, or is refused" (
+  drawn: List<Counted>,
+  is_padded: Bool,
+) {
+  var counted: List<(Text, Size)> = [("x.png", 1)], lines: List<Text> = ["1 x.png"]
+  var expected = List<Text>()
+  for file in drawn {
+    word = first_words[file.first_word]
+    path = "{word}{file.rest.map(name => " {spell(name)}") else ""}"
+    if counted.any(it => it.0 == path) { continue }
+    counted.push((path, Size(file.bytes)))
+    is_dotted = file.is_dotted or path == "total"
+    lines.push("{file.bytes} {if is_dotted { "./" } else { "" }}{path}")
+    if not is_dotted and unit_words.has(word) and file.rest is not none {
+      expected.push("error {lines.size}")
+    }
+  }
+
+  lines.push("{counted.sum(it => it.1)} total")
+  pasted = lines.map(line => if is_padded { "   {line}" } else { line }).join("\n")
+  expect complaints(pasted) == expected + ["warning {lines.size}"]
+  if expected.is_empty() {
+    var problems = List<Problem>()
+    expect read(pasted, edit problems).map(asset => (asset.path, asset.bytes)) == counted
+  }
+}
