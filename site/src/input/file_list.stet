@@ -17,14 +17,24 @@ pub fn read(pasted: Str, edit problems: List<Problem>) -> List<Asset> {
   claim result.size + problems.size == (old problems).size + lines_of(:files, pasted).size
 
   lines = lines_of(:files, pasted)
-  entries = read_entries(lines)
+  (entries, are_sizes_first) = read_entries(lines)
+
+  // wc -c writes bare numbers, so among those "300 b side.ogg" could be a file called "b side.ogg".
+  needs_tabs = are_sizes_first and lines.any(line => starts_with_bare_size(line.text))
 
   // Tools such as du list each folder among its files.
   folders = paths.folders_of(entries.filter_map(entry => entry?.path))
   var assets = List<Asset>(), listed = Set<Text>(), total = 0
   for at, line in lines {
     match entries[at] {
+      _ if needs_tabs and starts_with_spaced_unit(line.text) => problems.push(
+        line.error("The second word could be a unit or part of the name. Put a tab after the size.")
+      )
       none => problems.push(line.error("Write a path and a size, as in “art/rock.png 2.4 MB”."))
+      some(asset) if are_sizes_first and asset.path == "total" and is_total(line.text) =>
+        problems.push(
+          line.warning("This looks like a total, so it's left out. If it's a file, write ./total.")
+        )
       some(asset) if folders.has(asset.path) =>
         problems.push(line.warning("This is a folder, so it's left out."))
       some(asset) if listed.has(asset.path) =>
@@ -47,16 +57,17 @@ spec fn is_one_line(entry: Asset?) -> Bool {
 }
 
 // A line such as "2019 take 2" reads either way, so the whole list decides which end has the sizes.
-fn read_entries(lines: [Line]) -> List<Asset?> {
-  claim every entry in result { is_one_line(entry) }
+// It also returns whether they come first.
+fn read_entries(lines: [Line]) -> (List<Asset?>, Bool) {
+  claim every entry in result.0 { is_one_line(entry) }
 
   sizes_last = lines.map(line => read_size_last(line.text))
-  if not sizes_last.has(none) { return sizes_last }
+  if not sizes_last.has(none) { return (sizes_last, false) }
   sizes_first = lines.map(line => read_size_first(line.text))
   if sizes_first.count(entry => entry is none) < sizes_last.count(entry => entry is none) {
-    sizes_first
+    (sizes_first, true)
   } else {
-    sizes_last
+    (sizes_last, false)
   }
 }
 
@@ -81,14 +92,41 @@ fn is_decimal_comma(text: Str, at: Size) -> Bool {
 fn read_size_first(text: Str) -> Asset? {
   claim is_one_line(result)
 
+  fields = try split_size_first(text)
+  asset_of(fields.path, fields.bytes)
+}
+
+// A line's size and path as they're written, and what that size comes to.
+type Fields { size: Str, path: Str, bytes: Size }
+
+fn split_size_first(text: Str) -> Fields? {
   // A tab ends the size, so a file called "b side.ogg" doesn't lose its first word to it.
   for at in reverse 0..min((text.find('\t') else text.size) + 1, text.size) {
     if separators.has(text[at]) and read_size(text[..at]) is some(bytes) {
-      return asset_of(text[at + 1..], bytes)
+      return Fields { size: text[..at], path: text[at + 1..], bytes }
     }
   }
 
   none
+}
+
+fn is_total(text: Str) -> Bool {
+  split_size_first(text) is some(fields) and written_path(fields.path) == "total"
+}
+
+fn starts_with_bare_size(text: Str) -> Bool {
+  split_size_first(text) is some(fields) and is_number(unquote(fields.size))
+}
+
+fn starts_with_spaced_unit(text: Str) -> Bool {
+  (number, some(rest)) = text.cut('\t').0.cut(' ') else return false
+  (unit, some(_)) = rest.trim_start().cut(' ') else return false
+  is_number(number) and read_size("0 {unit}") is not none
+}
+
+// It may have a fraction, as in "2.4", but not a unit, as in "2.4MB".
+fn is_number(word: Str) -> Bool {
+  read_size(word.cut('.').0) is not none and word[word.size - 1].is_digit()
 }
 
 fn read_size(field: Str) -> Size? {
@@ -99,10 +137,12 @@ fn read_size(field: Str) -> Size? {
   Size.of(try settings.SizeBase.decimal.parse_size(groups.join("").upper_ascii()))
 }
 
+fn written_path(field: Str) -> Str { unquote(field.trim_chars(separators)) }
+
 fn asset_of(field: Str, bytes: Size) -> Asset? {
   claim is_one_line(result)
 
-  path = unquote(field.trim_chars(separators))
+  path = written_path(field)
   if path.is_empty() or path.bytes.any(byte => byte < ' ') { return none }
   Asset { path: paths.tidy(path), bytes }
 }

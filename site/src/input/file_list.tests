@@ -26,12 +26,38 @@ test "a size can come first or last, in bytes or with a unit" {
 
 test "numbers and letters in a name aren't taken for its size" {
   expect entries("take 2 300\nempty 0") == [("take 2", 300), ("empty", 0)]
-  expect entries("300 take 2\n1 KiB a.png") == [("take 2", 300), ("a.png", 1024)]
+  expect entries("300 take 2\n1 KiB\ta.png") == [("take 2", 300), ("a.png", 1024)]
   expect entries("300\tb side.ogg") == [("b side.ogg", 300)]
 }
 
 test "a list whose sizes all have a unit needs no tabs" {
   expect entries("1 B boot.scene\n2.4 MB old.png") == [("boot.scene", 1), ("old.png", 2_400_000)]
+}
+
+test "only a path that's just total, after its size, is taken for one" {
+  expect complaints("1 a.png\n{each("28 total", "28\ttotal", "28 B\ttotal", `"28","total"`)}")
+    == ["warning 2"]
+  expect complaints("28 total\n1 ./total") == ["warning 1"]
+  expect entries("1 ./total\n2 Total\n3 a/total\n4 total 2").size == 4
+  expect entries("total 28\na.png 1") == [("total", 28), ("a.png", 1)]
+}
+
+test "one bare size anywhere means that a unit needs a tab after it" {
+  bare = each("1 a.png", "1\ta.png", `"1,024","a.png"`, "28 total")
+  line = each("2.4 MB old.png", "300 b side.ogg", "1,024  KiB  a b", "300 p side.ogg")
+  expect complaints("{line}\n{bare}").filter(it => it.starts_with("error")) == ["error 1"]
+}
+
+test "a line that can only be read one way needs no tab" {
+  (line, path, bytes) = each(
+    ("2.4 MB\t old b.png", "old b.png", 2_400_000),
+    ("2.4MB b side.ogg", "b side.ogg", 2_400_000),
+    ("300, b side.ogg", "b side.ogg", 300),
+    ("300 b", "b", 300),
+    ("300 ./b side.ogg", "b side.ogg", 300),
+  )
+  expect entries("1 a.png\n{line}") == [("a.png", 1), (path, Size(bytes))]
+  expect entries("a.png 1\n300 b side.ogg 2") == [("a.png", 1), ("300 b side.ogg", 2)]
 }
 
 test "a line that can't be read is an error" {
