@@ -397,3 +397,21 @@ test "a yes doesn't forget what another tab deleted while the question was open"
   first.click("Cancel")
   expect removal_list(first) == ["b.png", "c.png"]
 }
+
+test "a deletion carries over from saved lists that now have an error, once they're mended" {
+  files = "1 boot.scene\n2 MB old.scene\n30 old.png"
+  saved = Sources { files, references: "old.scene -> old.png", shipped: "boot.scene" }
+  tab = open_saved(saved, deleted: ["old.scene", "old.png"])
+  expect tab.count(css(".problems .danger")) == 1
+  change(tab, "Files", files.replace("MB ", "MB\t"))
+  expect removal_list(tab) == ["old.png", "old.scene"]
+}
+
+test "a build asks about a deleted file that mending the saved lists has taken out" {
+  files = "1 boot.scene\n300 b side.ogg"
+  tab = open_saved(Sources { files, shipped: "boot.scene" }, deleted: ["side.ogg"])
+  change(tab, "Files", files.replace("300 ", "300\t"))
+  expect tab.is_visible("Forget 1 file on the removal list?")
+  tab.click("Forget and build")
+  expect queue(tab) == ["b side.ogg 300 B"]
+}
