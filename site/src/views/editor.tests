@@ -107,10 +107,11 @@ test "a new pattern marks a file that's already on the removal list" {
 }
 
 // It opens what an earlier version of the page might have saved.
-fn open_saved(pasted: Sources, deleted: List<Text> = []) -> BrowserTab {
+fn open_saved(pasted: Sources, deleted: List<Text> = [], kept: List<Text> = []) -> BrowserTab {
+  decisions = Decisions { kept: Set.of(kept), deleted: Set.of(deleted) }
   tab = open_tab("/")
   tab.store_file("sources/current", json.encode(pasted).bytes)
-  tab.store_file("decisions/current", json.encode(Decisions { deleted: Set.of(deleted) }).bytes)
+  tab.store_file("decisions/current", json.encode(decisions).bytes)
   tab.reload()
   tab
 }
@@ -414,4 +415,22 @@ test "a build asks about a deleted file that mending the saved lists has taken o
   expect tab.is_visible("Forget 1 file on the removal list?")
   tab.click("Forget and build")
   expect queue(tab) == ["b side.ogg 300 B"]
+}
+
+test "whichever line of the saved lists has an error, mending it keeps every decision" {
+  set_time_limit(300s)
+  good = Sources {
+    files: "1 boot.scene\n2 old.scene\n30 old.png\n400 kept.png",
+    references: "old.scene -> old.png",
+    shipped: "boot.scene",
+  }
+
+  part = each(Part.files, Part.references, Part.shipped)
+  var lines = good.text(part).lines().map(line => Text(line)), saved = copy good
+  lines[each(0..lines.size)] = "?"
+  saved.text(part) = lines.join("\n")
+  tab = open_saved(saved, deleted: ["old.scene", "old.png"], kept: ["kept.png"])
+  expect tab.count(css(".problems .danger")) > 0
+  change(tab, title(part), good.text(part))
+  expect totals(tab).ends_with("400 B 1 file, 0 B 0 files, 0 B 0 files, 32 B 2 files")
 }
