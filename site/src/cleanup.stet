@@ -42,8 +42,9 @@ pub live decisions = Decisions {
   deleted: paths_of(@review.removals, @project),
 }
 
-// What newer lists start from.
-pub live carried = if @is_sample { Decisions {} } else { @decisions }
+// What newer lists start from. Lists with an error are only partly read, so they can't say which
+// deletions to leave out.
+pub live carried = if @is_sample { Decisions {} } else if @has_errors { @recorded } else { @decisions }
 
 pub live place: Size = min(@chosen_place, max(@review.queue.size - 1, 0))
 pub live open_cluster = @review.queue.get(@place)
