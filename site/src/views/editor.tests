@@ -434,3 +434,26 @@ test "whichever line of the saved lists has an error, mending it keeps every dec
   change(tab, title(part), good.text(part))
   expect totals(tab).ends_with("400 B 1 file, 0 B 0 files, 0 B 0 files, 32 B 2 files")
 }
+
+const unreadable_notice =
+  "Your saved decisions couldn't be read, so files that you kept may be in the queue again."
+
+const two_leftovers = Sources { files: "boot.scene 1\na.png 20\nold.png 7", shipped: "boot.scene" }
+
+test "saved decisions that can't be read are pointed out, until there are new ones" {
+  tab = open_saved(two_leftovers)
+  tab.click("Keep cluster")
+  tab.click("Delete cluster")
+  test_tabs.wait(1s)
+  saved = tab.stored_file("decisions/current") else panic("nothing was saved")
+  tab.store_file("decisions/current", saved.body[..saved.body.size / 2])
+  for _ in 0..2 {
+    tab.reload()
+    expect queue(tab) == ["a.png 20 B", "old.png 7 B"] and tab.is_visible(unreadable_notice)
+  }
+
+  tab.click("Keep cluster")
+  expect not tab.is_visible(unreadable_notice)
+  tab.reload()
+  expect queue(tab) == ["old.png 7 B"] and not tab.is_visible(unreadable_notice)
+}
