@@ -27,6 +27,7 @@ pub live is_loading = @saved_sources.is_loading or @saved_decisions.is_loading
 pub live is_sample = not @saved_sources.all.has(record)
 pub live sources = @saved_sources.all.get(record) else sample.lanternfall
 live recorded = @saved_decisions.all.get(record) else Decisions {}
+pub live are_decisions_unreadable = @saved_decisions.unreadable.has(record)
 
 live parsed = reading.read(@sources)
 pub live project = @parsed.project
@@ -57,10 +58,12 @@ pub fn use_sources(pasted: Sources) -> Size {
 
   if pasted == @sources { return 0 }
 
+  // A build decides nothing, so it mustn't hide that this project's decisions were lost.
+  are_lost = @are_decisions_unreadable and not @is_sample
   var next = copy @carried
   @saved_sources.set(record, pasted)
   rescued = next.carry_over(@project)
-  @saved_decisions.set(record, next)
+  if not are_lost { @saved_decisions.set(record, next) }
   @history.clear()
   rescued
 }

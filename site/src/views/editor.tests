@@ -473,7 +473,7 @@ test "each screen says so if the saved decisions are damaged in any way, and onl
       concat([""]),
       concat(["null"]),
       concat([`{"kept":7}`]),
-      concat([`{"kept":["`, [u8(0xff)], `"]}`]),
+      concat([`{"kept":[`, [u8(0xff)], `]}`]),
     ),
   )
   for screen in navigation.Screen.all {

@@ -1,7 +1,15 @@
-// What someone should know about the lists before they trust the queue.
+// What someone should know about the lists and decisions before they trust the queue.
 import ../cleanup
 import ../editing
 import ../navigation
+
+pub view LostDecisions() {
+  if cleanup.are_decisions_unreadable {
+    <p class="alert warning" role="alert">
+      "Your saved decisions couldn't be read, so files that you kept may be in the queue again."
+    </p>
+  }
+}
 
 pub view Notices() {
   if editing.is_changed {
