@@ -111,6 +111,10 @@ html, body { background: var(--desk) }
 
 .export { --code-max-height: 32rem }
 
+main > .alert {
+  margin: 0;
+}
+
 .notice {
   margin: 0;
   padding: 0.5rem 0.9rem;

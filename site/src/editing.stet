@@ -96,7 +96,7 @@ pub action build_queue() {
 fn confirm_forgetting(count: Size) -> Bool {
   await dialog.confirm(
     "Forget {words.files(count)} on the removal list?",
-    detail: "Files that aren't in the new file list will be forgotten, with no Undo. If they're listed again, they start undecided.",
+    detail: "Deleted files that aren't in the new file list will be forgotten, with no Undo. If they're listed again, they start undecided.",
     accept: "Forget and build",
     is_destructive: true,
   )

@@ -157,6 +157,17 @@ test "a saved project opens with nothing that ships on its removal list" {
   expect tab.is_visible("Removing 1 file frees 7 B")
 }
 
+test "saved lists open with a total left out, and with a folder's files off the removal list" {
+  saved = Sources {
+    files: "1 boot.scene\n20 rocks/a.png\n7 old.png\n28 total",
+    references: "boot.scene -> rocks/",
+    shipped: "boot.scene",
+  }
+
+  tab = open_saved(saved, deleted: ["total", "rocks/a.png", "old.png"])
+  expect totals(tab).starts_with("28 B 3 files") and removal_list(tab) == ["old.png"]
+}
+
 test "newer lists don't bring back a deletion that was refused as the project opened" {
   (list, text, back_in_queue) = each(
     ("Shipped files", "levels/dlc/", "harbor.scene 140 B"),
