@@ -52,7 +52,8 @@ pub live open_cluster = @review.queue.get(@place)
 pub live can_undo = @history.can_undo()
 pub live can_redo = @history.can_redo()
 
-// It returns how many files that are still listed had to come off the removal list.
+// Decisions carry over. It returns how many files that are still listed had to come off the
+// removal list.
 pub fn use_sources(pasted: Sources) -> Size {
   proved require not reading.read(pasted).has_errors()
 
