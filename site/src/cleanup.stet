@@ -45,7 +45,13 @@ pub live decisions = Decisions {
 
 // What newer lists start from. Lists with an error are only partly read, so they can't say which
 // deletions to leave out.
-pub live carried = if @is_sample { Decisions {} } else if @has_errors { @recorded } else { @decisions }
+pub live carried = if @is_sample {
+  Decisions {}
+} else if @has_errors {
+  @recorded
+} else {
+  @decisions
+}
 
 pub live place: Size = min(@chosen_place, max(@review.queue.size - 1, 0))
 pub live open_cluster = @review.queue.get(@place)

@@ -26,6 +26,8 @@ pub fn read(pasted: Str, edit problems: List<Problem>) -> List<Asset> {
   folders = paths.folders_of(entries.filter_map(entry => entry?.path))
   var assets = List<Asset>(), listed = Set<Text>(), total = 0
   for at, line in lines {
+    invariant have_usable_paths(assets) and every asset in assets { listed.has(asset.path) }
+
     match entries[at] {
       _ if needs_tabs and starts_with_spaced_unit(line.text) => problems.push(
         line.error("The second word could be a unit or part of the name. Put a tab after the size.")
