@@ -19,6 +19,8 @@ pub data Found { between: Set<Reference> = Set(), from_outside: List<Size> = [] 
 
 // A name covers what a shipped line would, from the project's top and from its user's folder.
 spec fn could_mean(name: Str, source: Str, key: Text) -> Bool {
+  opaque
+
   (folder, rest) = beside(source, name, paths.key(name))
   name != "" and (covers(paths.key(name), key) or covers_from(folder, rest, key))
 }
