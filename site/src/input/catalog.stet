@@ -86,7 +86,15 @@ pub fn Catalog.named(self, name: Str) -> List<Size> {
   claim every file in result { file < @keys.size }
   claim every file, key in @keys { result.has(file) == (key == paths.key(name)) }
 
-  @by_key.get(paths.key(name)) else []
+  @with_key(paths.key(name))
+}
+
+pub fn Catalog.with_key(self, wanted: Str) -> List<Size> { @by_key.get(wanted) else [] }
+
+// The files at any depth in the folder with this key, which may end in a slash.
+pub fn Catalog.inside(self, folder: Str) -> List<Size> {
+  bare = folder.trim_suffix("/")
+  if @folder_keys.has(bare) { @starting_with("{bare}/") } else { [] }
 }
 
 // The line, read as a wildcard, fits the file or a folder that it's in. Both are given as keys.

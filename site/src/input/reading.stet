@@ -1,9 +1,10 @@
-// Turns the four pasted texts into a project.
+// Turns the five pasted texts into a project.
 import ../rules/links { Links }
 import ../rules/paths
 import ../rules/patterns { Pattern }
 import ../rules/project { Asset, Project }
 import ./catalog { Catalog, covers }
+import ./endings
 import ./file_list
 import ./references
 import ./sources { Line, Part, Problem, Sources, has_error, lines_of, unquote }
@@ -66,6 +67,7 @@ pub fn read(pasted: Sources) -> Reading {
     problems.push(Problem { part: :references, line: none, severity: :warning, message })
   }
 
+  sidecars = endings.read(pasted.endings, catalog, edit problems)
   shipped = read_shipped(pasted.shipped, catalog, edit problems)
   mark_shipped(edit assets, shipped)
   mark_shipped(edit assets, found.from_outside)
@@ -89,7 +91,7 @@ pub fn read(pasted: Sources) -> Reading {
   }
 
   pattern_lines = lines_of(:patterns, pasted.patterns)
-  project = Project(assets, links, pattern_lines.map(line => read_pattern(line.text)))
+  project = Project(assets, links, sidecars, pattern_lines.map(line => read_pattern(line.text)))
   problems.append(idle_patterns(pattern_lines, project))
   Reading { project, problems }
 }

@@ -1,13 +1,14 @@
 // The text that someone pastes in, and what can be wrong with it.
 import json { Json }
 
-pub type Part = files | references | shipped | patterns
+pub type Part = files | references | shipped | patterns | endings
 
 pub data Sources {
   files: Text = "",
   references: Text = "",
   shipped: Text = "",
   patterns: Text = "",
+  endings: Text = "",
 }
 
 pub Sources is Json
@@ -18,6 +19,7 @@ pub fn Sources.text(self, part: Part) -> edit Text {
     :references => @references
     :shipped => @shipped
     :patterns => @patterns
+    :endings => @endings
   }
 }
 

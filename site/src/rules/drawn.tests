@@ -2,6 +2,7 @@
 import ./links { Links, Reference }
 import ./patterns { Pattern }
 import ./project { Asset, Project }
+import ./sidecars { Sidecars }
 
 pub const file_count = 9
 
@@ -36,5 +37,11 @@ pub fn project_of(take links: Links, shipped: [Int], patterns: [Str]) -> Project
     Asset { path: "f{file}", bytes: 1 << file, is_shipped: shipped.has(file) }
   })
 
-  Project(assets, links, patterns.map(written => Pattern(written)))
+  sidecars = Sidecars {
+    of_files: links_of(assets.size, []),
+    of_folders: links_of(assets.size, []),
+    has_ending: List.filled(assets.size, false),
+  }
+
+  Project(assets, links, sidecars, patterns.map(written => Pattern(written)))
 }

@@ -3,6 +3,7 @@ import ./links { Links }
 import ./order { Order, ranks_are_circles }
 import ./paths
 import ./patterns { Pattern, Subject }
+import ./sidecars { Sidecars }
 import ./wildcards { fits }
 
 pub data Asset { path: Text, bytes: Size, is_shipped: Bool = false }
@@ -20,6 +21,7 @@ pub spec fn have_usable_paths(assets: [Asset]) -> Bool {
 pub type Project {
   pub readonly assets: List<Asset>,
   pub readonly links: Links,
+  pub readonly sidecars: Sidecars,
   pub readonly order: Order,
   pub readonly patterns: List<Pattern>,
   // For each file, the positions of the patterns that match it.
@@ -56,6 +58,7 @@ pub spec fn Project.might_load(self, file: Int) -> Bool {
 pub fn Project.new(
   take assets: List<Asset>,
   take links: Links,
+  take sidecars: Sidecars,
   take patterns: List<Pattern>,
 ) -> Project {
   require links.file_count() == assets.size
@@ -65,7 +68,7 @@ pub fn Project.new(
     and result.patterns == old patterns
 
   matches = assets.map(asset => matching(patterns, asset.path))
-  Project { order: Order(links), assets, links, patterns, matches }
+  Project { order: Order(links), assets, links, sidecars, patterns, matches }
 }
 
 fn matching(patterns: [Pattern], path: Str) -> List<Size> {

@@ -1,4 +1,4 @@
-// The four lists that describe a project.
+// The five lists that describe a project.
 import icons { Icon }
 import uploads
 import extra/code_view { CodeField }
@@ -18,6 +18,7 @@ table title(part: Part) -> Str {
   :references => "References"
   :shipped    => "Shipped files"
   :patterns   => "Loading patterns"
+  :endings    => "Sidecar endings"
 }
 
 table hint(part: Part) -> Str {
@@ -25,6 +26,7 @@ table hint(part: Part) -> Str {
   :references => "A file, an arrow, and the files that it uses. Or use tabs or commas throughout."
   :shipped    => "Where the game starts: files, folders or wildcards. All that they lead to is safe."
   :patterns   => "The names that scripts build. Paste a format string, a wildcard or the expression."
+  :endings    => "One on each line. With .meta, rock.png.meta stays and goes with rock.png."
 }
 
 table example(part: Part) -> Str {
@@ -32,6 +34,7 @@ table example(part: Part) -> Str {
   :references => "levels/harbor.scene -> art/sea.mat, art/rocks/"
   :shipped    => "game/boot.scene\nlevels/chapter_*.scene"
   :patterns   => "sfx/step_\{surface}_%02d.wav  # footsteps.lua:41\n\"icons/\" + item.name"
+  :endings    => ".meta\n.import\n.uid"
 }
 
 pub view Editor() {

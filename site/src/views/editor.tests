@@ -5,6 +5,7 @@ import ../large
 import ../navigation
 import ../rules/decisions { Decisions }
 import ../screen { queue, totals }
+import ../trials { rocks }
 
 with test_tabs
 
@@ -524,4 +525,27 @@ test "the notice comes and goes with what another tab saves" {
   expect becomes_true(5s, () => first.is_visible(unreadable_notice))
   second.click("Keep cluster")
   expect becomes_true(5s, () => not first.is_visible(unreadable_notice))
+}
+
+test "a project that was saved before there were endings opens with none, and with its decisions" {
+  tab = with_shipped_level_deleted()
+  expect removal_list(tab) == ["art/old.png"]
+  tab.click("Project")
+  expect tab.value("Sidecar endings") == "" and tab.value("Shipped files") == "levels/**/*.scene"
+}
+
+test "endings are checked and saved like the other lists" {
+  tab = open_saved(Sources { ..rocks, endings: "" })
+  tab.click("See the warnings")
+  expect tab.texts(css(".list-endings .problems li"))
+    == ["Warning: .meta isn't listed, but would make 4 sidecars."]
+  change(tab, "Sidecar endings", "art/.meta")
+  expect tab.texts(css(".problems .danger"))
+    == ["Error on line 1: Write one ending, as in “.meta”, with no slash, space or wildcard."]
+  change(tab, "Sidecar endings", ".meta\n.uid")
+  tab.reload()
+  tab.click("See the warnings")
+  expect tab.value("Sidecar endings") == ".meta\n.uid"
+  expect tab.texts(css(".problems li"))
+    == ["Warning on line 2: .uid makes no sidecar of any listed file or folder."]
 }

@@ -1,0 +1,25 @@
+// Which files are there only to describe another file or a folder, as rock.png.meta is.
+import ./links { Links }
+
+pub data Sidecars {
+  // From each file to its own sidecars.
+  of_files: Links,
+  // From each file to the sidecars of all the folders that it's in.
+  of_folders: Links,
+  // For each file, whether its path has a listed ending.
+  has_ending: List<Bool>,
+}
+
+pub fn Sidecars.owners(self, file: Size) -> [Size] { @of_files.sources[file] }
+
+pub fn Sidecars.is_of_a_file(self, file: Size) -> Bool { not @owners(file).is_empty() }
+
+pub fn Sidecars.is_of_a_folder(self, file: Size) -> Bool {
+  not @of_folders.sources[file].is_empty()
+}
+
+pub fn Sidecars.is_sidecar(self, file: Size) -> Bool {
+  @is_of_a_file(file) or @is_of_a_folder(file)
+}
+
+pub fn Sidecars.is_stray(self, file: Size) -> Bool { @has_ending[file] and not @is_sidecar(file) }
