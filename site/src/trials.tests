@@ -17,3 +17,56 @@ pub const rocks = Sources {
   shipped: "boot.scene",
   endings: ".meta",
 }
+
+pub const imports = Sources {
+  files: """
+    boot.scene 1
+    hero.fbx 300
+    hero.fbx.meta 2
+    skin.mat 40
+    Skin.mat.META 4
+    a.png.import.meta 1
+    a.png.import 60
+    a.png 50
+    """,
+  references: "boot.scene -> hero.fbx\nhero.fbx.meta -> skin.mat\na.png.import -> a.png",
+  shipped: "boot.scene",
+  endings: ".meta\n.import",
+}
+
+pub const folders = Sources {
+  files: """
+    boot.scene 1
+    art.meta 2
+    art/sea.png 40
+    art/old.meta 4
+    art/old/a.png 500
+    art/old/a.png.meta 8
+    art/old/b.png 70
+    """,
+  references: "boot.scene -> art/sea.png",
+  shipped: "boot.scene",
+  endings: ".meta",
+}
+
+pub const footsteps = Sources {
+  files: """
+    boot.scene 1
+    old.scene 100
+    old.scene.meta 2
+    sfx.meta 4
+    sfx/step_1.wav 50
+    sfx/step_1.wav.meta 8
+    """,
+  references: "old.scene -> sfx/step_1.wav",
+  shipped: "boot.scene",
+  patterns: "sfx/step_\{n}.wav",
+  endings: ".meta",
+}
+
+pub const materials = Sources {
+  files: "boot.scene 1\na.mat.meta 1\na.mat 10\nb.mat.meta 2\nb.mat 20",
+  references: "a.mat -> b.mat\nb.mat.meta -> a.mat",
+  shipped: "boot.scene",
+  endings: ".meta",
+}

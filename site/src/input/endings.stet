@@ -66,5 +66,9 @@ fn find(endings: [Text], catalog: Catalog) -> Sidecars {
     of_files: Links(catalog.keys.size, of_files),
     of_folders: Links(catalog.keys.size, of_folders),
     has_ending: catalog.keys.map(key => endings.any(ending => key.ends_with(ending))),
+    places: catalog.keys.map(key => place_of(key)),
   }
 }
+
+// A file's sidecar is as deep as the file, and longer. A folder's isn't as deep as what's inside.
+fn place_of(key: Str) -> (Int, Int) { (-key.bytes.count(byte => byte == '/'), key.size) }

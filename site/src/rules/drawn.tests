@@ -31,17 +31,20 @@ pub fn closure(pairs: [(SomeFile, SomeFile)]) -> List<List<Bool>> {
   leads
 }
 
+pub fn no_sidecars(count: Size) -> Sidecars {
+  Sidecars {
+    of_files: links_of(count, []),
+    of_folders: links_of(count, []),
+    has_ending: List.filled(count, false),
+    places: List.filled(count, (0, 0)),
+  }
+}
+
 // File n is called "fn", and has 2^n bytes, so that a total shows just which files are in it.
 pub fn project_of(take links: Links, shipped: [Int], patterns: [Str]) -> Project {
   assets = List.filled_by(links.file_count(), file => {
     Asset { path: "f{file}", bytes: 1 << file, is_shipped: shipped.has(file) }
   })
 
-  sidecars = Sidecars {
-    of_files: links_of(assets.size, []),
-    of_folders: links_of(assets.size, []),
-    has_ending: List.filled(assets.size, false),
-  }
-
-  Project(assets, links, sidecars, patterns.map(written => Pattern(written)))
+  Project(assets, links, no_sidecars(assets.size), patterns.map(written => Pattern(written)))
 }

@@ -34,6 +34,18 @@ fn Links.add(edit self, from: Size, to: Size) {
   @sources[to].push(from)
 }
 
+// Adds each of the other's references, and its reverse too if they're `mutual`.
+pub fn Links.add_all(edit self, other: Links, mutual: Bool = false) {
+  require other.file_count() == @file_count()
+
+  for from, targets in other.targets {
+    for to in targets {
+      @add(from, to)
+      if mutual { @add(to, from) }
+    }
+  }
+}
+
 pub fn Links.file_count(self) -> Size { @targets.size }
 
 // No file in the set refers to one that's outside it.

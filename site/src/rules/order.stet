@@ -1,8 +1,10 @@
 // The order in which files can be removed without breaking a reference on the way.
 import ./links { Links, reaches_its_target, reaches_itself, stays_within }
 import ./search { Search }
+import ./sidecars { Sidecars }
 
-// Files that refer to each other in a circle share a rank, and any other file has its own.
+// Files that refer to each other in a circle share a rank, as a file and its sidecars do. Any other
+// file has its own.
 pub type Order { pub readonly files: List<Size>, pub readonly ranks: List<Size> }
   claim every file in @files { file < @ranks.size }
   claim every file in 0..@ranks.size { @files.count_of(file) == 1 }
@@ -37,15 +39,30 @@ pub proof fn rank_follows_chain(order: Order, links: Links, from: Size, to: Size
   stays_within(links, order.ranks.map(rank => rank >= order.ranks[from]), from, to)
 }
 
-pub fn Order.new(links: Links) -> Order {
+pub fn Order.new(links: Links, sidecars: Sidecars) -> Order {
+  require sidecars.file_count() == links.file_count()
   claim result.is_safe(links) and ranks_are_circles(links, result.ranks)
 
-  ranks = rank_files(links, Search(links))
+  tops = List.filled_by(links.file_count(), file => is_top(file, links, sidecars))
+  ranks = rank_files(links, Search(links, tops))
+  turns = List.filled_by(ranks.size, file => turn_of(file, links, sidecars))
   var files: List<Size> = List.filled_by(ranks.size, file => file)
-
-  // A circle's busiest file goes first, since a cluster is named after its first file.
-  files.sort_by(file => (ranks[file], -links.targets[file].size))
+  files.sort_by(file => (ranks[file], turns[file]))
   Order { files, ranks }
+}
+
+// Nothing refers to the file but its own sidecars.
+fn is_top(file: Size, links: Links, sidecars: Sidecars) -> Bool {
+  not sidecars.is_sidecar(file)
+    and links.sources[file].all(from => sidecars.of_files.targets[file].has(from))
+}
+
+// A circle's busiest file goes first, since a cluster is named after its first file. Sidecars wait
+// for all the rest.
+fn turn_of(file: Size, links: Links, sidecars: Sidecars) -> (Bool, (Int, Int)) {
+  if sidecars.is_sidecar(file) { return (true, sidecars.places[file]) }
+  implied = sidecars.of_files.targets[file].size + sidecars.of_folders.targets[file].size
+  (false, (implied - links.targets[file].size, 0))
 }
 
 // Each turn ranks a file, along with all that lead to it and have no rank yet. That's safe however

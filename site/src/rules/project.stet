@@ -20,8 +20,11 @@ pub spec fn have_usable_paths(assets: [Asset]) -> Bool {
 
 pub type Project {
   pub readonly assets: List<Asset>,
-  pub readonly links: Links,
+  pub readonly references: Links,
   pub readonly sidecars: Sidecars,
+  // The references, along with those that sidecars imply. A file and its sidecar refer to each
+  // other, so every rule treats them as one, and a folder's files refer to the folder's sidecar.
+  pub readonly links: Links,
   pub readonly order: Order,
   pub readonly patterns: List<Pattern>,
   // For each file, the positions of the patterns that match it.
@@ -57,18 +60,21 @@ pub spec fn Project.might_load(self, file: Int) -> Bool {
 
 pub fn Project.new(
   take assets: List<Asset>,
-  take links: Links,
+  take references: Links,
   take sidecars: Sidecars,
   take patterns: List<Pattern>,
 ) -> Project {
-  require links.file_count() == assets.size
+  require references.file_count() == assets.size and sidecars.file_count() == assets.size
   proved require have_usable_paths(assets)
   claim result.assets == old assets
-    and result.links == old links
+    and result.references == old references
     and result.patterns == old patterns
 
+  var links = copy references
+  links.add_all(sidecars.of_files, mutual: true)
+  links.add_all(sidecars.of_folders)
   matches = assets.map(asset => matching(patterns, asset.path))
-  Project { order: Order(links), assets, links, sidecars, patterns, matches }
+  Project { order: Order(links, sidecars), assets, references, sidecars, links, patterns, matches }
 }
 
 fn matching(patterns: [Pattern], path: Str) -> List<Size> {

@@ -35,13 +35,14 @@ pub spec fn Search.is_complete(self, links: Links) -> Bool {
   @is_sound(links) and every file in 0..links.file_count() { @finished.has(file) }
 }
 
-// The search starts at the files that nothing refers to, which keeps each level's files together.
-pub fn Search.new(links: Links) -> Search {
+// The search starts at the top files, which keeps each level's files together.
+pub fn Search.new(links: Links, is_top: [Bool]) -> Search {
+  require is_top.size == links.file_count()
   claim result.is_complete(links)
 
   count = links.file_count()
   var starts: List<Size> = List.filled_by(count, file => file)
-  starts.sort_by(file => (not links.sources[file].is_empty(), -file))
+  starts.sort_by(file => (not is_top[file], -file))
   prove every file in 0..count { starts.has(file) }
 
   var search = Search {

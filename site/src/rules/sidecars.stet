@@ -8,7 +8,11 @@ pub data Sidecars {
   of_folders: Links,
   // For each file, whether its path has a listed ending.
   has_ending: List<Bool>,
+  // Sidecars that go in one step are sorted by this, which puts each after what it belongs to.
+  places: List<(Int, Int)>,
 }
+
+pub fn Sidecars.file_count(self) -> Size { @has_ending.size }
 
 pub fn Sidecars.owners(self, file: Size) -> [Size] { @of_files.sources[file] }
 
