@@ -1,5 +1,8 @@
-// Ways for page tests to read the screen.
-import test_tabs { BrowserTab, css }
+// Ways for page tests to set the page up and read the screen.
+import json
+import test_tabs { BrowserTab, css, open_tab }
+import ./input/sources { Sources }
+import ./rules/decisions { Decisions }
 
 // Each cluster in the queue, as in "pond.scene 62 MB".
 pub fn queue(tab: BrowserTab) -> List<Text> {
@@ -14,3 +17,30 @@ pub fn open_cluster(tab: BrowserTab, name: Str) { tab.click(css(".entry-name", t
 
 // The figures for the whole project, and then for in the game, kept, shared, queued and to remove.
 pub fn totals(tab: BrowserTab) -> Text { tab.texts(css("[aria-label=Space] dd")).join(", ") }
+
+pub fn change(tab: BrowserTab, list: Str, text: Str) {
+  tab.click("Project")
+  tab.type(list, text)
+  tab.click("Build the queue")
+}
+
+// It opens what an earlier version of the page might have saved.
+pub fn open_saved(pasted: Sources, deleted: List<Text> = [], kept: List<Text> = []) -> BrowserTab {
+  decisions = Decisions { kept: Set.of(kept), deleted: Set.of(deleted) }
+  tab = open_tab("/")
+  tab.store_file("sources/current", json.encode(pasted).bytes)
+  tab.store_file("decisions/current", json.encode(decisions).bytes)
+  tab.reload()
+  tab
+}
+
+pub fn inspect(tab: BrowserTab, name: Str) {
+  tab.click("All files")
+  tab.type(css("input[type=search]"), name)
+  test_tabs.wait(1s)
+  tab.click(css("td .file-link"))
+}
+
+pub fn listed(tab: BrowserTab, title: Str) -> List<Text> {
+  tab.texts(css("section[aria-label='{title}'] .file-link"))
+}

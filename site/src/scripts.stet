@@ -113,8 +113,11 @@ fn Sheet.add_line(edit self, line: Str) {
 fn Sheet.add_warnings(edit self, project: Project, step: [Size], doubts: [Doubt]) {
   claim orders_in(@text) == orders_in(old @text)
 
-  if step.size > 1 {
-    @add_line("# These {step.size} files are a circle, and go together.")
+  circle = step.count(file => project.is_in_circle(file))
+  if circle == step.size {
+    @add_line("# These {circle} files are a circle, and go together.")
+  } else if circle > 0 {
+    @add_line("# These {circle} files are a circle, and go together with their sidecars.")
   }
 
   for file in step {

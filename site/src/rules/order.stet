@@ -136,6 +136,11 @@ pub fn Order.select(self, is_chosen: [Bool]) -> List<Size> {
   @files.filter(file => is_chosen[file])
 }
 
-pub fn Order.is_in_circle(self, links: Links, file: Size) -> Bool {
-  links.targets[file].any(to => to != file and @ranks[to] == @ranks[file])
+// A file and its own sidecars share a rank, but it takes another file to make a circle of them.
+pub fn Order.is_in_circle(self, links: Links, sidecars: Sidecars, file: Size) -> Bool {
+  if sidecars.is_of_a_file(file) { return false }
+  family = sidecars.family([file])
+  family.any(
+    from => links.targets[from].any(to => @ranks[to] == @ranks[file] and not family.has(to))
+  )
 }

@@ -5,7 +5,7 @@ test "a file comes after the ones that refer to it, and a circle shares a rank" 
   order = Order(links, no_sidecars(4))
   expect order.files == [3, 2, 1, 0]
   expect order.ranks[1] == order.ranks[2]
-  expect order.files.filter(file => order.is_in_circle(links, file)) == [2, 1]
+  expect order.files.filter(file => order.is_in_circle(links, no_sidecars(4), file)) == [2, 1]
   expect order.select([true, false, false, true]) == [3, 0]
 }
 

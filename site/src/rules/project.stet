@@ -95,4 +95,6 @@ pub fn Project.path(self, file: Size) -> Str { @assets[file].path }
 
 pub fn Project.bytes(self, files: [Size]) -> Int { files.sum(file => @assets[file].bytes) }
 
-pub fn Project.is_in_circle(self, file: Size) -> Bool { @order.is_in_circle(@links, file) }
+pub fn Project.is_in_circle(self, file: Size) -> Bool {
+  @order.is_in_circle(@links, @sidecars, file)
+}

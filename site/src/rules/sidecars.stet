@@ -27,3 +27,16 @@ pub fn Sidecars.is_sidecar(self, file: Size) -> Bool {
 }
 
 pub fn Sidecars.is_stray(self, file: Size) -> Bool { @has_ending[file] and not @is_sidecar(file) }
+
+// These files and all that act as one with them: their sidecars, their owners, and so on.
+pub fn Sidecars.family(self, files: [Size]) -> Set<Size> {
+  var found = Set<Size>(), pending: List<Size> = files
+  while pending.pop() is some(file) {
+    if found.has(file) { continue }
+    found.add(file)
+    pending.extend(@of_files.targets[file])
+    pending.extend(@owners(file))
+  }
+
+  found
+}

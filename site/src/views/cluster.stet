@@ -29,11 +29,14 @@ pub view ClusterDetail(cluster: Cluster) {
 
 fn story(cluster: Cluster) -> Text {
   ranks = cleanup.project.order.ranks
-  circle = cluster.files.count(file => ranks[file] == ranks[cluster.lead])
-  held = cluster.files.size - circle
+  circle = cluster.files.count(file => {
+    ranks[file] == ranks[cluster.lead] and cleanup.project.is_in_circle(file)
+  })
+
+  held = cluster.files.size - max(circle, 1)
   is_orphaned = cluster.change(cleanup.project, cleanup.review.fates) == :orphaned
   users = if is_orphaned { "Only deleted files refer" } else { "Nothing else refers" }
-  top = if circle == 1 { "this file" } else { "this circle of {circle} files" }
+  top = if circle == 0 { "this file" } else { "this circle of {circle} files" }
   if held == 0 { return "{users} to {top}." }
   "{users} to {top}, and it alone holds {held.with_noun("more file", "more files")}."
 }

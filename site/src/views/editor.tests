@@ -1,10 +1,8 @@
-import json
 import test_tabs { BrowserTab, becomes_true, css, open_tab }
 import ../input/sources { Sources }
 import ../large
 import ../navigation
-import ../rules/decisions { Decisions }
-import ../screen { queue, totals }
+import ../screen { change, open_saved, queue, totals }
 import ../trials { rocks }
 
 with test_tabs
@@ -17,12 +15,6 @@ fn with_own_project() -> BrowserTab {
   tab.type("Shipped files", "main.scene")
   tab.click("Build the queue")
   tab
-}
-
-fn change(tab: BrowserTab, list: Str, text: Str) {
-  tab.click("Project")
-  tab.type(list, text)
-  tab.click("Build the queue")
 }
 
 test "a pasted project and its decisions outlast a reload" {
@@ -105,16 +97,6 @@ test "a new pattern marks a file that's already on the removal list" {
   expect tab.is_visible("A script might load 1 file on this list by a constructed name.")
   tab.click("Project")
   expect tab.texts(css(".readings li")) == ["*.png matches 2 files"]
-}
-
-// It opens what an earlier version of the page might have saved.
-fn open_saved(pasted: Sources, deleted: List<Text> = [], kept: List<Text> = []) -> BrowserTab {
-  decisions = Decisions { kept: Set.of(kept), deleted: Set.of(deleted) }
-  tab = open_tab("/")
-  tab.store_file("sources/current", json.encode(pasted).bytes)
-  tab.store_file("decisions/current", json.encode(decisions).bytes)
-  tab.reload()
-  tab
 }
 
 // It opens a project that was saved with a shipped level on its removal list.
