@@ -3,7 +3,7 @@ import storage
 import extra/undo
 import ./input/reading
 import ./input/sources { Sources }
-import ./rules/decisions { Decisions }
+import ./rules/decisions { Decisions, Moves }
 import ./rules/doubts as doubting
 import ./rules/project { Project }
 import ./rules/review { Review }
@@ -58,21 +58,20 @@ pub live open_cluster = @review.queue.get(@place)
 pub live can_undo = @history.can_undo()
 pub live can_redo = @history.can_redo()
 
-// Decisions carry over. It returns how many files that are still listed had to come off the
-// removal list.
-pub fn use_sources(pasted: Sources) -> Size {
+// Decisions carry over.
+pub fn use_sources(pasted: Sources) -> Moves {
   proved require not reading.read(pasted).has_errors()
 
-  if pasted == @sources { return 0 }
+  if pasted == @sources { return Moves {} }
 
   // A build decides nothing, so it mustn't hide that this project's decisions were lost.
   are_lost = @are_decisions_unreadable and not @is_sample
   var next = copy @carried
   @saved_sources.set(record, pasted)
-  rescued = next.carry_over(@project)
+  moves = next.carry_over(@project)
   if not are_lost { @saved_decisions.set(record, next) }
   @history.clear()
-  rescued
+  moves
 }
 
 pub fn return_to_sample() {
@@ -114,7 +113,7 @@ pub fn keep(file: Size) {
   claim before decide(next) { are_meant(next.deleted, @project, @review.removals, []) }
 
   var next = copy @decisions
-  next.kept.add(@project.path(file))
+  for member in @project.sidecars.family([file]) { next.kept.add(@project.path(member)) }
   decide(next)
 }
 
@@ -136,8 +135,11 @@ pub fn undecide(file: Size) {
   claim before decide(next) { are_meant(next.deleted, @project, @review.removals, []) }
 
   var next = copy @decisions
-  _ = next.kept.swap_remove(@project.path(file))
-  _ = next.deleted.swap_remove(@project.path(file))
+  for member in @project.sidecars.family([file]) {
+    _ = next.kept.swap_remove(@project.path(member))
+    _ = next.deleted.swap_remove(@project.path(member))
+  }
+
   decide(next)
 }
 

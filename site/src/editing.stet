@@ -82,11 +82,18 @@ pub action build_queue() {
     }
   }
 
-  rescued = cleanup.use_sources(@draft)
+  moves = cleanup.use_sources(@draft)
   navigation.show_cluster(0)
-  if rescued > 0 {
+  if moves.joined > 0 {
     toasts.show(
-      "The new lists need {words.files(rescued)} that you'd deleted, so the removal list is shorter.",
+      "{words.files(moves.joined)} joined the removal list, since a sidecar goes with the file that you'd deleted.",
+      duration: 0s,
+    )
+  }
+
+  if moves.rescued > 0 {
+    toasts.show(
+      "The new lists need {words.files(moves.rescued)} that you'd deleted, so the removal list is shorter.",
       kind: :warning,
       duration: 0s,
     )

@@ -34,13 +34,6 @@ pub fn open_saved(pasted: Sources, deleted: List<Text> = [], kept: List<Text> = 
   tab
 }
 
-pub fn inspect(tab: BrowserTab, name: Str) {
-  tab.click("All files")
-  tab.type(css("input[type=search]"), name)
-  test_tabs.wait(1s)
-  tab.click(css("td .file-link"))
-}
-
 pub fn listed(tab: BrowserTab, title: Str) -> List<Text> {
   tab.texts(css("section[aria-label='{title}'] .file-link"))
 }

@@ -30,14 +30,16 @@ pub action delete(files: List<Size>) {
   skip if running
 
   if files.is_empty() { return }
+  var chosen = copy files
   if files.any(file => cleanup.is_doubtful(file)) {
-    // Another tab could change the project while the question is open, and renumber its files.
+    // While the question is open, another tab could renumber the files or give them sidecars.
     asked_about = paths_of(files)
     if not await confirm_doubtful(files) or paths_of(files) != asked_about { return }
+    chosen = cleanup.project.sidecars.family(files).keys()
   }
 
   freed_before = copy cleanup.review.freed
-  cleanup.delete(files)
+  cleanup.delete(chosen)
   toasts.show("Added {words.size(cleanup.review.freed - freed_before)} to the removal list.")
 }
 

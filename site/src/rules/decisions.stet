@@ -25,9 +25,11 @@ pub fn Decisions.unlisted_deletions(self, project: Project) -> List<Text> {
   @deleted.keys().filter(path => not listed.has(path))
 }
 
-// Fits the decisions to a newer project. It returns how many files had to come off the removal
-// list.
-pub fn Decisions.carry_over(edit self, project: Project) -> Size {
+// How many sidecars joined the removal list, and how many listed files had to come off it.
+pub data Moves { joined: Int = 0, rescued: Int = 0 }
+
+// Fits the decisions to a newer project.
+pub fn Decisions.carry_over(edit self, project: Project) -> Moves {
   // A file that was kept is still kept, however the newer list spells it.
   claim every path in old @kept {
     every asset in project.assets {
@@ -38,11 +40,36 @@ pub fn Decisions.carry_over(edit self, project: Project) -> Size {
     }
   }
 
-  // Nothing more is deleted.
-  claim every path in @deleted { (old @deleted).has(path) }
+  // Nothing more is deleted, apart from the sidecars of deleted files.
+  claim every path in @deleted {
+    (old @deleted).has(path) or goes_with(old @deleted, project, path)
+  }
 
   @kept = respell(@kept, project.assets.map(asset => asset.path))
-  @drop_refused(project)
+  joining = sidecars_to_join(@deleted, project)
+  for path in joining { @deleted.add(path) }
+  refused = @drop_refused(project)
+  joined = joining.count(path => @deleted.has(path))
+  Moves { joined, rescued: refused - (joining.size - joined) }
+}
+
+// The path is that of a deleted file, or of its sidecar, or of that one's, and so on.
+spec fn goes_with(deleted: Set<Text>, project: Project, path: Text) -> Bool {
+  any sidecar, asset in project.assets {
+    asset.path == path and any file, owner in project.assets {
+      deleted.has(owner.path) and project.sidecars.of_files.reaches(file, sidecar)
+    }
+  }
+}
+
+fn sidecars_to_join(deleted: Set<Text>, project: Project) -> List<Text> {
+  is_deleted = project.assets.map(asset => deleted.has(asset.path))
+  var joining = List<Text>()
+  for file, goes in project.sidecars.of_files.reach(is_deleted) {
+    if goes and not is_deleted[file] { joining.push(project.path(file)) }
+  }
+
+  joining
 }
 
 // A path that isn't listed gives way to those that differ only in spelling. If there are none it

@@ -1,3 +1,4 @@
+import ./decisions { Moves }
 import ./drawn { SomeFile, drawn_links, file_count, links_of, project_of }
 
 test "every file is counted under one standing" {
@@ -54,6 +55,6 @@ test "stopping after any step breaks no reference" (pairs: List<(SomeFile, SomeF
 test "a keep moves to its new spelling, or else waits for its file to come back" {
   project = project_of(links_of(3, []), [], [])
   var decisions = Decisions { kept: Set.of(["f0", "F1", "gone"]), deleted: Set.of(["f1", "f2"]) }
-  expect decisions.carry_over(project) == 1
+  expect decisions.carry_over(project) == Moves { rescued: 1 }
   expect decisions == Decisions { kept: Set.of(["f0", "f1", "gone"]), deleted: Set.of(["f2"]) }
 }

@@ -2,7 +2,7 @@ import ../input/outcomes { queued }
 import ../input/reading
 import ../input/sources { Sources }
 import ../trials { folders, imports, materials, rocks }
-import ./decisions { Decisions }
+import ./decisions { Decisions, Moves }
 import ./doubts
 import ./project { Project }
 import ./review { Review }
@@ -181,4 +181,39 @@ test "whatever is decided, no step parts a sidecar from its file, or from a fold
       }
     }
   }
+}
+
+test "a build adds and takes off just the deletions that a plain model does" (
+  drawn: Drawn,
+  spared: List<Slot>,
+  kept: Slot?,
+) {
+  project = drawn.project()
+  (holds, paths) = (drawn.holds(project), drawn.paths())
+  files = List.filled_by(paths.size, file => Size(file))
+  chosen = files.filter(file => not spared.any(slot => drawn_paths[slot] == paths[file]))
+  var decisions = Decisions { deleted: Set.of(chosen.map(file => paths[file])) }
+  if kept is some(slot) { decisions.kept.add(drawn_paths[slot]) }
+
+  // A keep whose path isn't listed moves to another spelling.
+  is_kept = paths.map(path => {
+    decisions.kept.any(it => if paths.has(it) { it == path } else { it.equals_no_case_ascii(path) })
+  })
+
+  var wanted = copy chosen
+  for _ in files {
+    wanted = files.filter(file => wanted.any(it => it == file or drawn.is_sidecar_of(file, it)))
+  }
+
+  staying = files.filter(file => {
+    project.assets[file].is_shipped or is_kept[file] or not wanted.has(file)
+  })
+
+  going = wanted.filter(file => not staying.any(it => holds[it][file]))
+  expect decisions.carry_over(project) == Moves {
+    joined: going.count(file => not chosen.has(file)),
+    rescued: chosen.count(file => not going.has(file)),
+  }
+
+  expect decisions.deleted == Set.of(going.map(file => paths[file]))
 }

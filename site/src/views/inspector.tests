@@ -1,8 +1,15 @@
-import test_tabs { css, open_tab }
+import test_tabs { BrowserTab, css, open_tab }
 import ../navigation
-import ../screen { inspect, listed, open_name, queue }
+import ../screen { listed, open_name, queue }
 
 with test_tabs
+
+fn inspect(tab: BrowserTab, name: Str) {
+  tab.click("All files")
+  tab.type(css("input[type=search]"), name)
+  test_tabs.wait(1s)
+  tab.click(css("td .file-link"))
+}
 
 test "a file in the game shows the chain that holds it, and can't be decided on" {
   tab = open_tab("/")

@@ -1,6 +1,7 @@
 // What the page shows and does for projects that have sidecars.
-import test_tabs { BrowserTab, css }
-import ../screen { open_saved, queue, totals }
+import test_tabs { BrowserTab, css, open_tab }
+import ../input/sources { Sources }
+import ../screen { change, open_saved, queue, totals }
 import ../trials { folders, footsteps, imports, materials, rocks }
 
 with test_tabs
@@ -10,6 +11,12 @@ fn steps(tab: BrowserTab) -> List<Text> {
   tab.click("Removal list")
   (numbers, paths) = (tab.texts(css("td:first-child")), tab.texts(css("td .file-link")))
   List.filled_by(paths.size, at => "{numbers[at]} {paths[at]}")
+}
+
+fn open_details(tab: BrowserTab, path: Str) {
+  if tab.is_visible("Close") { tab.click("Close") }
+  tab.click("All files")
+  tab.click(path)
 }
 
 test "sidecars are counted, deleted and put back with their files" {
@@ -71,4 +78,73 @@ test "a doubtful file's sidecar is spared with it, and so is its folder's" {
   tab.click("Delete all but the doubtful (102 B)")
   expect queue(tab) == ["step_1.wav 62 B"] and totals(tab).ends_with("102 B 2 files")
   expect tab.texts(css(".entry-facts span")) == ["3 files", "3 doubtful", "Newly orphaned"]
+}
+
+fn joined_notice(files: Str) -> Text {
+  "{files} joined the removal list, since a sidecar goes with the file that you'd deleted."
+}
+
+fn rescued_notice(files: Str) -> Text {
+  "The new lists need {files} that you'd deleted, so the removal list is shorter."
+}
+
+// These are deleted while the project has no endings.
+const early_deletions: List<Text> = ["old.scene", "rock.png", "sea.png.meta"]
+
+test "a new ending adds the sidecars of deleted files, and takes off a sidecar whose file stays" {
+  tab = open_saved(Sources { ..rocks, endings: "" }, deleted: early_deletions)
+  expect totals(tab).ends_with("604 B 3 files")
+  change(tab, "Sidecar endings", ".meta")
+  expect tab.is_visible(joined_notice("2 files")) and tab.is_visible(rescued_notice("1 file"))
+  for _ in 0..2 {
+    expect steps(tab) == ["1 old.scene", "1 old.scene.meta", "2 rock.png", "2 rock.png.meta"]
+    expect tab.is_visible("Removing 4 files frees 624 B")
+    tab.reload()
+  }
+}
+
+test "a deleted file comes off the list if its new sidecar was kept" {
+  tab = open_saved(Sources { ..rocks, endings: "" }, deleted: early_deletions, kept: [
+    "rock.png.meta",
+  ])
+  change(tab, "Sidecar endings", ".meta")
+  expect tab.is_visible(joined_notice("1 file")) and tab.is_visible(rescued_notice("2 files"))
+  expect steps(tab) == ["1 old.scene", "1 old.scene.meta"]
+  expect totals(tab).ends_with("516 B 2 files, 0 B 0 files, 32 B 1 file, 108 B 2 files")
+}
+
+test "a newer file list can give a deleted file a sidecar, and a folder's doesn't join" {
+  files = "boot.scene 1\nold/a.png 20"
+  tab = open_saved(Sources { ..rocks, files, references: "" }, deleted: ["old/a.png"])
+  change(tab, "Files", "{files}\nold/a.png.meta.meta 1\nold/a.png.meta 2\nold.meta 4")
+  expect tab.is_visible(joined_notice("2 files")) and queue(tab) == ["old.meta 4 B"]
+  expect not tab.has_text(css("body"), "so the removal list is shorter")
+}
+
+test "taking an ending out leaves what was deleted or kept as it is" {
+  tab = open_saved(rocks)
+  open_details(tab, "rock.png.meta")
+  tab.click("Keep this file")
+  tab.click("Close")
+  tab.click("Queue")
+  tab.click("Delete cluster")
+  change(tab, "Sidecar endings", "")
+  expect totals(tab).ends_with("516 B 2 files, 0 B 0 files, 38 B 3 files, 108 B 2 files")
+  expect not tab.has_text(css("body"), "joined the removal list")
+}
+
+test "to stop keeping one file stops keeping its sidecars" {
+  tab = open_saved(rocks, kept: ["rock.png", "rock.png.meta"])
+  open_details(tab, "rock.png")
+  tab.click("Stop keeping rock.png")
+  expect totals(tab).ends_with("0 B 0 files, 0 B 0 files, 656 B 5 files, 0 B 0 files")
+}
+
+test "a yes deletes the sidecars that another tab gave its files while the question was open" {
+  first = open_saved(Sources { ..rocks, patterns: "rock.png", endings: "" })
+  first.click("Delete cluster")
+  change(open_tab("/"), "Sidecar endings", ".meta")
+  test_tabs.wait(1s)
+  first.click("Delete anyway")
+  expect totals(first).ends_with("624 B 4 files")
 }
