@@ -38,6 +38,9 @@ pub fn name(path: Str) -> Str { path.cut_last('/').1 else path }
 // The folder that a file is in, with its last slash. It's empty for a file at the top.
 pub fn folder(path: Str) -> Str { path.trim_suffix(name(path)) }
 
+// The names of a file's folders from the top down, and then its own.
+pub fn steps(path: Str) -> List<Str> { path.trim_prefix("/").split('/').list() }
+
 pub spec fn has_folders_of(folders: Set<Text>, path: [u8]) -> Bool {
   every at in 0..path.size {
     if path[at] == '/' {

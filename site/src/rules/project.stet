@@ -98,3 +98,21 @@ pub fn Project.bytes(self, files: [Size]) -> Int { files.sum(file => @assets[fil
 pub fn Project.is_in_circle(self, file: Size) -> Bool {
   @order.is_in_circle(@links, @sidecars, file)
 }
+
+// What a file uses and is used by, leaving out the ties between a file and its own sidecars.
+pub fn Project.uses(self, file: Size) -> List<Size> {
+  Set.of(@references.targets[file] + @sidecars.of_folders.targets[file]).keys()
+}
+
+pub fn Project.users(self, file: Size) -> List<Size> {
+  Set.of(@references.sources[file] + @sidecars.of_folders.sources[file]).keys()
+}
+
+// The folders that this is the sidecar of, as the files in them spell them.
+pub fn Project.folders_of(self, sidecar: Size) -> List<Text> {
+  inside = @sidecars.of_folders.sources[sidecar]
+
+  // A sidecar is beside its folder, unless its whole name is an ending.
+  depth = paths.steps(@path(sidecar)).size - if inside.has(sidecar) { 1 } else { 0 }
+  Set.of(inside.map(file => "{paths.steps(@path(file))[..depth].join("/")}/")).keys()
+}

@@ -25,7 +25,13 @@ fn ways_to(file: Size, project: Project) -> Map<Size, Size> {
 pub fn protecting_chain(file: Size, project: Project, decisions: Decisions) -> List<Size> {
   next = ways_to(file, project)
   shipped = next.keys().first_where(from => project.assets[from].is_shipped)
-  kept = next.keys().first_where(from => decisions.kept.has(project.path(from)))
+
+  // A sidecar that was kept with its file stays for that file's sake.
+  kept = next.keys().first_where(from => {
+    decisions.kept.has(project.path(from))
+      and not project.sidecars.owners(from).any(owner => decisions.kept.has(project.path(owner)))
+  })
+
   var step = shipped else kept else return []
   var chain: List<Size> = [step]
   while step != file {

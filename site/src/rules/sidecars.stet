@@ -28,14 +28,21 @@ pub fn Sidecars.is_sidecar(self, file: Size) -> Bool {
 
 pub fn Sidecars.is_stray(self, file: Size) -> Bool { @has_ending[file] and not @is_sidecar(file) }
 
-// These files and all that act as one with them: their sidecars, their owners, and so on.
-pub fn Sidecars.family(self, files: [Size]) -> Set<Size> {
+// The file's sidecars, and theirs, and so on.
+pub fn Sidecars.all_of(self, file: Size) -> List<Size> {
+  @gather(@of_files.targets[file], has_owners: false).keys().sorted_by(it => @places[it])
+}
+
+// These files and all that act as one with them.
+pub fn Sidecars.family(self, files: [Size]) -> Set<Size> { @gather(files, has_owners: true) }
+
+fn Sidecars.gather(self, files: [Size], has_owners: Bool) -> Set<Size> {
   var found = Set<Size>(), pending: List<Size> = files
   while pending.pop() is some(file) {
     if found.has(file) { continue }
     found.add(file)
     pending.extend(@of_files.targets[file])
-    pending.extend(@owners(file))
+    if has_owners { pending.extend(@owners(file)) }
   }
 
   found

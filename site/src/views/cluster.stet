@@ -10,6 +10,7 @@ import ./map { ClusterMap }
 
 pub view ClusterDetail(cluster: Cluster) {
   live path = Text(cleanup.project.path(cluster.lead))
+  live sidecars = cluster.files.count(file => cleanup.project.sidecars.is_sidecar(file))
 
   <article class="panel stack" aria-label="Open cluster">
     <header>
@@ -17,6 +18,12 @@ pub view ClusterDetail(cluster: Cluster) {
         <p class="path">{paths.folder(@path)}</p>
         <h2>{paths.name(@path)}</h2>
         <p class="story">{story(cluster)}</p>
+        if @sidecars > 0 {
+          <p class="sidecar-count">
+            "{@sidecars.with_commas()} of its {words.files(cluster.files.size)} "
+            if @sidecars == 1 { "is a sidecar." } else { "are sidecars." }
+          </p>
+        }
       </hgroup>
       <p class="gain"><strong>{words.size(cluster.bytes)}</strong>"held only by this cluster"</p>
     </header>

@@ -48,7 +48,7 @@ pub view ClusterFiles(files: List<Size>) {
 
 pub view FileCell(row: FileRow, field: Text) {
   match field {
-    "path" => <FileLink file={row.file}/>
+    "path" => <span class="row"><FileLink file={row.file}/><StrayMark file={row.file}/></span>
     "standing" => <StandingMark file={row.file}/>
     "doubt" => <DoubtMark file={row.file}/>
     else => <span data-tip={words.exact_size(row.bytes)}>{words.size(row.bytes)}</span>
@@ -71,4 +71,8 @@ pub view StandingMark(file: Size) {
 
 pub view DoubtMark(file: Size) {
   if cleanup.is_doubtful(file) { <span class="badge warning">"Doubtful"</span> }
+}
+
+pub view StrayMark(file: Size) {
+  if cleanup.project.sidecars.is_stray(file) { <span class="badge">"Stray sidecar"</span> }
 }

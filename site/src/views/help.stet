@@ -25,6 +25,12 @@ pub view Help(on.close) {
         " file matches a loading pattern, or is needed by one that does. "
         "If you delete the rest of its cluster, it joins the queue as an orphan."
       </p>
+      <p>
+        "A "
+        <strong>"sidecar"</strong>
+        ", such as rock.png.meta, stays and goes with its file. A folder's stays while any file in "
+        "that folder does. List their endings on the Project screen."
+      </p>
       <shortcuts.Sheet commands={keys.all_commands}/>
       <button on.click={on.close()}>"Close"</button>
     </div>

@@ -7,7 +7,7 @@ import ../rules/paths
 import ../rules/reasons
 import ../verdicts
 import ../words
-import ./files { DoubtMark, FileLink, StandingMark }
+import ./files { DoubtMark, FileLink, StandingMark, StrayMark }
 
 // A common texture may have thousands of users, so a list starts with just this many.
 const first_listed = 12
@@ -35,11 +35,13 @@ pub view Inspector(file: Size) {
         <span class="muted">{words.exact_size(asset.bytes)}</span>
         <StandingMark file={file}/>
         <DoubtMark file={file}/>
+        <StrayMark file={file}/>
       </p>
       if cleanup.is_doubtful(file) { <DoubtNote file={file}/> }
       <Reason file={file}/>
-      <FileList key={("users", file)} title="Used by" listed={cleanup.project.links.sources[file]}/>
-      <FileList key={("used", file)} title="Uses" listed={cleanup.project.links.targets[file]}/>
+      <Belonging file={file}/>
+      <FileList key={("users", file)} title="Used by" listed={cleanup.project.users(file)}/>
+      <FileList key={("used", file)} title="Uses" listed={cleanup.project.uses(file)}/>
     </div>
   </dialog.Sheet>
 }
@@ -61,6 +63,34 @@ view DoubtNote(file: Size) {
   </aside>
 }
 
+// Whose sidecar the file is, and which sidecars it has.
+view Belonging(file: Size) {
+  live own = cleanup.project.sidecars.all_of(file)
+
+  if cleanup.project.sidecars.is_stray(file) {
+    <p>"It has a sidecar's ending, but the rest of its path is no listed file or folder."</p>
+  }
+
+  for folder in cleanup.project.folders_of(file) {
+    <p>"This is the sidecar of the folder {folder}, and every file in there uses it."</p>
+  }
+
+  if cleanup.project.sidecars.is_of_a_file(file) {
+    <FileList
+      key={("owners", file)}
+      title="Sidecar of"
+      listed={cleanup.project.sidecars.owners(file)}
+    />
+  }
+
+  if not @own.is_empty() {
+    <FileList key={("sidecars", file)} title="Sidecars" listed={@own}/>
+    <p class="muted">
+      "With its sidecars, this file takes {words.size(cleanup.project.bytes(@own + [file]))}."
+    </p>
+  }
+}
+
 view Reason(file: Size) {
   match cleanup.review.fates[file] {
     :in_game | :kept => <Protection file={file}/>
@@ -79,6 +109,14 @@ view Protection(file: Size) {
       if ships { "This file ships with the game." } else { "You chose to keep this file." }
     </p>
   } else {
+    holder = chain[chain.size - 2]
+    name = paths.name(cleanup.project.path(holder))
+    if cleanup.project.sidecars.owners(file).has(holder) {
+      <p>"It stays because it's the sidecar of {name}."</p>
+    } else if cleanup.project.sidecars.of_folders.targets[holder].has(file) {
+      <p>"It stays because it's the sidecar of a folder that {name} is in."</p>
+    }
+
     <FileList key={file} title="It stays because of this chain" listed={chain} is_chain/>
   }
 

@@ -6,6 +6,7 @@ import ../rules/clusters { Cluster }
 import ../rules/paths
 import ../words
 import ./cluster { ClusterDetail }
+import ./files { StrayMark }
 
 pub view Queue() {
   if cleanup.open_cluster is some(open) {
@@ -37,6 +38,7 @@ view Entry(cluster: Cluster, place: Size) {
     <span class="entry-size">{words.size(cluster.bytes)}</span>
     <span class="entry-facts">
       <span>{words.files(cluster.files.size)}</span>
+      <StrayMark file={cluster.lead}/>
       if @doubtful > 0 { <span class="badge warning">"{@doubtful} doubtful"</span> }
       match cluster.change(cleanup.project, cleanup.review.fates) {
         some(:orphaned) => <span class="badge primary">"Newly orphaned"</span>

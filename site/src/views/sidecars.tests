@@ -1,7 +1,7 @@
 // What the page shows and does for projects that have sidecars.
 import test_tabs { BrowserTab, css, open_tab }
 import ../input/sources { Sources }
-import ../screen { change, open_saved, queue, totals }
+import ../screen { change, listed, open_cluster, open_saved, queue, totals }
 import ../trials { folders, footsteps, imports, materials, rocks }
 
 with test_tabs
@@ -147,4 +147,74 @@ test "a yes deletes the sidecars that another tab gave its files while the quest
   test_tabs.wait(1s)
   first.click("Delete anyway")
   expect totals(first).ends_with("624 B 4 files")
+}
+
+test "the open cluster says how many of its files are sidecars, of files or folders" {
+  (pasted, said) = each(
+    (rocks, "2 of its 4 files are sidecars."),
+    (folders, "1 of its 2 files is a sidecar."),
+    (footsteps, "3 of its 5 files are sidecars."),
+    (Sources { ..rocks, endings: "" }, ""),
+  )
+  expect open_saved(pasted).texts(css(".sidecar-count")).join("") == said
+}
+
+test "a stray is marked in the queue and in its details, and isn't counted as a sidecar" {
+  tab = open_saved(rocks)
+  expect tab.texts(css(".entry-facts span")) == ["4 files", "1 file", "Stray sidecar"]
+  open_cluster(tab, "gone.png.meta")
+  expect tab.count(css(".sidecar-count")) == 0
+  open_details(tab, "gone.png.meta")
+  expect tab.texts(css("dialog .badge")) == ["Stray sidecar"]
+  open_details(tab, "rock.png.meta")
+  expect tab.count(css("dialog .badge")) == 0
+}
+
+test "a stray that another file holds is marked among its cluster's files" {
+  tab = open_saved(Sources { ..rocks, references: "{rocks.references}, gone.png.meta" })
+  expect queue(tab) == ["old.scene 656 B"] and tab.texts(css(".badge")) == ["Stray sidecar"]
+}
+
+test "a file's details list its sidecars, and a sidecar's say whose it is" {
+  tab = open_saved(imports)
+  open_details(tab, "a.png")
+  expect listed(tab, "Sidecars") == ["a.png.import", "a.png.import.meta"]
+  expect tab.is_visible("With its sidecars, this file takes 111 B.")
+  expect listed(tab, "Used by") == ["a.png.import"] and listed(tab, "Uses").is_empty()
+  open_details(tab, "a.png.import")
+  expect listed(tab, "Sidecar of") == ["a.png"] and listed(tab, "Sidecars") == ["a.png.import.meta"]
+}
+
+test "a sidecar's file is its reason to stay, unless it's what holds that file" {
+  tab = open_saved(Sources { ..rocks, shipped: "boot.scene\nrock.png.meta" })
+  tab.click("Keep cluster")
+  open_details(tab, "sea.png.meta")
+  expect tab.is_visible("It stays because it's the sidecar of sea.png.")
+  expect listed(tab, "It stays because of this chain") == ["boot.scene", "sea.png", "sea.png.meta"]
+  open_details(tab, "old.scene.meta")
+  expect tab.is_visible("It stays because it's the sidecar of old.scene.")
+  expect tab.is_visible("Stop keeping old.scene")
+
+  open_details(tab, "rock.png.meta")
+  expect tab.is_visible("This file ships with the game.")
+  expect not tab.has_text(css("dialog"), "it's the sidecar of")
+  open_details(tab, "rock.png")
+  expect listed(tab, "It stays because of this chain") == ["rock.png.meta", "rock.png"]
+}
+
+test "a folder's sidecar names each of its folders, and stays for a file in one" {
+  tab = open_saved(Sources { ..folders, files: "{folders.files}\n/ART/c.png 1\nart/old/.meta 1" })
+  open_details(tab, "art.meta")
+  expect tab.texts(css("dialog .details > p"))[1..] == [
+    "It stays because it's the sidecar of a folder that sea.png is in.",
+    "This is the sidecar of the folder ART/, and every file in there uses it.",
+    "This is the sidecar of the folder art/, and every file in there uses it.",
+  ]
+  expect listed(tab, "Used by").size == 7 and listed(tab, "Uses").is_empty()
+  open_details(tab, "art/old/.meta")
+  expect tab.is_visible(
+    "This is the sidecar of the folder art/old/, and every file in there uses it."
+  )
+  open_details(tab, "art/old/b.png")
+  expect listed(tab, "Uses") == ["art.meta", "art/old.meta", "art/old/.meta"]
 }
