@@ -28,6 +28,7 @@ marker path { fill: var(--in-game) }
 .share { clip-path: inset(0 -7px 0 0 round 7px 0 0 7px); fill: var(--tone); opacity: 0.2 }
 .name { fill: var(--foreground); font: 600 12px var(--font-mono) }
 .facts { fill: var(--muted-foreground); font-size: 11px }
+.sidecars { fill: var(--muted-foreground); font: 11px var(--font-mono) }
 
 .outside .frame { fill: var(--desk) }
 .outside .name { fill: var(--muted-foreground); font-weight: 400 }

@@ -2,7 +2,7 @@
 import unicode
 import extra/zoomable { Zoomable }
 import ../cleanup
-import ../diagram { Arrow, Node, box_height, box_width }
+import ../diagram { Arrow, Node, box_width }
 import ../navigation
 import ../rules/clusters { Cluster }
 import ../rules/paths
@@ -13,7 +13,8 @@ const name_columns = 24
 
 pub view ClusterMap(cluster: Cluster) {
   live shown = diagram.of(cluster, cleanup.project)
-  live members_shown = @shown.nodes.count(node => node.is_member)
+  live members_shown =
+    @shown.nodes.filter(node => node.is_member).sum(node => 1 + node.sidecars.size)
 
   <figure>
     <Zoomable key={cluster.lead} label="Map of the cluster">
@@ -62,6 +63,7 @@ view Line(arrow: Arrow) {
 // A box is filled in proportion to the file's share of the cluster's space.
 view FileBox(node: Node, cluster_bytes: Int) {
   asset = cleanup.project.assets[node.file]
+  bytes = cleanup.project.bytes([node.file] + node.sidecars)
 
   <g
     class="file is-{cleanup.review.standing(node.file).name}"
@@ -74,21 +76,32 @@ view FileBox(node: Node, cluster_bytes: Int) {
     on.keydown.enter.prevent={navigation.inspect(node.file)}
     on.keydown.space.prevent={navigation.inspect(node.file)}
   >
-    <rect class="frame" width={box_width} height={box_height} rx="7"/>
+    <rect class="frame" width={box_width} height={node.height} rx="7"/>
     if node.is_member {
-      <rect
-        class="share"
-        width={box_width * asset.bytes / max(cluster_bytes, 1)}
-        height={box_height}
-      />
+      <rect class="share" width={box_width * bytes / max(cluster_bytes, 1)} height={node.height}/>
     }
     <text class="name" x="11" y="18">{unicode.truncate(paths.name(asset.path), name_columns)}</text>
-    <text class="facts" x="11" y="34">{facts(node)}</text>
+    <text class="facts" x="11" y="34">{facts(node, bytes)}</text>
+    if not node.sidecars.is_empty() {
+      <text class="sidecars" x="11" y="49">{sidecars(node)}</text>
+    }
   </g>
 }
 
-fn facts(node: Node) -> Text {
-  var parts: List<Text> = [words.size(cleanup.project.assets[node.file].bytes)]
+// What each sidecar adds to the file's name, or else how many there are, if that wouldn't fit.
+fn sidecars(node: Node) -> Text {
+  own = name_parts(node.file).size
+  added = "+ {node.sidecars.map(file => ".{name_parts(file)[own..].join(".")}").join(", ")}"
+  if unicode.display_width(added) <= name_columns { return added }
+  "+ {node.sidecars.size.with_noun("sidecar", "sidecars")}"
+}
+
+fn name_parts(file: Size) -> List<Text> {
+  paths.name(cleanup.project.path(file)).split('.').list().map(part => Text(part))
+}
+
+fn facts(node: Node, bytes: Int) -> Text {
+  var parts: List<Text> = [words.size(bytes)]
   if not node.is_member {
     parts.push(cleanup.review.standing(node.file).label.lower_ascii())
   } else if cleanup.project.is_in_circle(node.file) {

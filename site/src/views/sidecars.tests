@@ -218,3 +218,16 @@ test "a folder's sidecar names each of its folders, and stays for a file in one"
   open_details(tab, "art/old/b.png")
   expect listed(tab, "Uses") == ["art.meta", "art/old.meta", "art/old/.meta"]
 }
+
+test "a box on the map has its file's sidecars, and their size" {
+  tab = open_saved(rocks)
+  expect tab.texts(css(".file text"))
+    == ["old.scene", "108 B", "+ .meta", "rock.png", "516 B", "+ .meta"]
+  expect tab.count(css(".share[width='162']")) == 1
+  expect not tab.has_text(css("figcaption"), "The map shows")
+
+  expect open_saved(imports).texts(css(".file text"))
+    == ["a.png", "111 B", "+ .import, .import.meta"]
+  more = Sources { ..imports, files: "{imports.files}\nA.PNG.meta 1" }
+  expect open_saved(more).texts(css(".sidecars")) == ["+ 3 sidecars"]
+}
