@@ -39,3 +39,19 @@ pub fn scenes_with_folders(used: Str) -> Sources {
 
   made
 }
+
+// Each of 200 scenes uses 115 of the 120 textures in its folder, and the first 150 ship. Every file
+// has a .meta, and so does every folder below Assets.
+pub fn unity_game(endings: Str) -> Sources {
+  var made = Sources { files: "Assets/Art.meta 1\nAssets/Levels.meta 1\n", endings }
+  for level in 1..=200 {
+    (scene, folder) = ("Assets/Levels/L{level}.unity", "Assets/Art/L{level}")
+    textures = List.filled_by(120, at => "{folder}/T{at}.png")
+    made.files.add("{folder}.meta 1\n")
+    for file in [scene] + textures { made.files.add("{file} 1000\n{file}.meta 1\n") }
+    made.references.add("{scene} -> {textures[..115].join(", ")}\n")
+    if level <= 150 { made.shipped.add("{scene}\n") }
+  }
+
+  made
+}

@@ -1,6 +1,7 @@
 import ../input/outcomes { queued }
 import ../input/reading
 import ../input/sources { Sources }
+import ../large
 import ../trials { folders, imports, materials, rocks }
 import ./decisions { Decisions, Moves }
 import ./doubts
@@ -29,6 +30,12 @@ test "whatever ships or refers to a sidecar holds its file" {
 test "a folder's sidecar holds nothing in the folder, even if it ships" {
   expect queued(Sources { ..folders, shipped: each("boot.scene", "boot.scene\nart/old.meta") })
     == ["art/old/a.png 508", "art/old/b.png 70"]
+}
+
+test "no cluster of a large game is named for a sidecar" {
+  set_time_limit(120s)
+  clusters = queued(large.unity_game(".meta"))
+  expect clusters.size == 1050 and not clusters.any(cluster => cluster.contains(".meta"))
 }
 
 // The steps that remove all that doesn't ship.

@@ -531,3 +531,12 @@ test "endings are checked and saved like the other lists" {
   expect tab.texts(css(".problems li"))
     == ["Warning on line 2: .uid makes no sidecar of any listed file or folder."]
 }
+
+test "a project of 48,602 files, most of them sidecars, has only its real clusters" {
+  set_time_limit(300s)
+  tab = build_from_files(large.unity_game(".meta"))
+  expect tab.texts(css(".clusters h2")).join("").lower_ascii() == "1,050 clusters, largest first"
+  expect totals(tab).starts_with("24.2 MB 48,602 files") and queue(tab)[0] == "L151.unity 116.1 kB"
+  tab.click("Delete cluster")
+  expect totals(tab).ends_with("116.1 kB 232 files")
+}
