@@ -136,6 +136,8 @@ pub fn undecide(file: Size) {
 
   var next = copy @decisions
   for member in @project.sidecars.family([file]) {
+    invariant are_meant(next.deleted, @project, @review.removals, [])
+
     _ = next.kept.swap_remove(@project.path(member))
     _ = next.deleted.swap_remove(@project.path(member))
   }

@@ -89,10 +89,23 @@ pub fn Catalog.named(self, name: Str) -> List<Size> {
   @with_key(paths.key(name))
 }
 
-pub fn Catalog.with_key(self, wanted: Str) -> List<Size> { @by_key.get(wanted) else [] }
+pub fn Catalog.with_key(self, wanted: Str) -> List<Size> {
+  claim every file in result { file < @keys.size }
+  claim every file, key in @keys { result.has(file) == (key == wanted) }
 
-// The files at any depth in the folder with this key, which may end in a slash.
+  @by_key.get(wanted) else []
+}
+
+// The file is in the folder, at any depth. Both are given as keys, but the folder may end in a
+// slash.
+pub spec fn is_inside(folder: Str, path: Str) -> Bool {
+  path.starts_with(folder.trim_suffix("/") + "/")
+}
+
 pub fn Catalog.inside(self, folder: Str) -> List<Size> {
+  claim every file in result { file < @keys.size }
+  claim every file, key in @keys { result.has(file) == is_inside(folder, key) }
+
   bare = folder.trim_suffix("/")
   if @folder_keys.has(bare) { @starting_with("{bare}/") } else { [] }
 }

@@ -50,6 +50,14 @@ pub fn read(pasted: Sources) -> Reading {
   claim result.has_errors()
     or references.are_laid_out_alike(lines_of(:references, pasted.references))
 
+  // Each sidecar belongs to just the files and folders that its path says, and no ending is lost.
+  claim endings.are_found_by(
+    endings.listed_in(pasted.endings),
+    result.project.assets.map(asset => paths.key(asset.path)),
+    result.project.sidecars,
+  )
+  claim result.has_errors() or endings.are_all_readable(pasted.endings)
+
   // No pattern is lost.
   claim result.project.patterns.size == lines_of(:patterns, pasted.patterns).size
   claim every at, line in lines_of(:patterns, pasted.patterns) {

@@ -50,6 +50,7 @@ pub fn queue(project: Project, fates: [Fate]) -> List<Cluster> {
   claim every cluster in result { counts_each_file_once(project, cluster) }
   claim share_no_file(result)
   claim every cluster in result { hangs_together(project, cluster) }
+  claim every cluster in result { not project.sidecars.is_of_a_file(cluster.lead) }
   claim every file, fate in fates {
     if fate == :leftover { is_queued_or_shared(project, result, file) }
   }

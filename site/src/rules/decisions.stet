@@ -47,7 +47,7 @@ pub fn Decisions.carry_over(edit self, project: Project) -> Moves {
 
   @kept = respell(@kept, project.assets.map(asset => asset.path))
   joining = sidecars_to_join(@deleted, project)
-  for path in joining { @deleted.add(path) }
+  @deleted = Set.of(@deleted.keys() + joining)
   refused = @drop_refused(project)
   joined = joining.count(path => @deleted.has(path))
   Moves { joined, rescued: refused - (joining.size - joined) }
@@ -55,6 +55,8 @@ pub fn Decisions.carry_over(edit self, project: Project) -> Moves {
 
 // The path is that of a deleted file, or of its sidecar, or of that one's, and so on.
 spec fn goes_with(deleted: Set<Text>, project: Project, path: Text) -> Bool {
+  opaque
+
   any sidecar, asset in project.assets {
     asset.path == path and any file, owner in project.assets {
       deleted.has(owner.path) and project.sidecars.of_files.reaches(file, sidecar)
@@ -63,6 +65,8 @@ spec fn goes_with(deleted: Set<Text>, project: Project, path: Text) -> Bool {
 }
 
 fn sidecars_to_join(deleted: Set<Text>, project: Project) -> List<Text> {
+  claim every path in result { goes_with(deleted, project, path) }
+
   is_deleted = project.assets.map(asset => deleted.has(asset.path))
   var joining = List<Text>()
   for file, goes in project.sidecars.of_files.reach(is_deleted) {
@@ -86,6 +90,9 @@ fn respell(kept: Set<Text>, listed: [Text]) -> Set<Text> {
 // Forgets the deletions that can't go ahead, so that none takes effect later by surprise. It
 // returns how many of those files are still in the project.
 pub fn Decisions.drop_refused(edit self, project: Project) -> ignorable Size {
+  claim identical(@kept, old @kept)
+  claim every path in @deleted { (old @deleted).has(path) }
+
   var allowed = Set<Text>(), refused: Size = 0
   for file, fate in decide(project, @choices(project)) {
     if fate == :deleted {

@@ -32,12 +32,12 @@ pub fn closure(pairs: [(SomeFile, SomeFile)]) -> List<List<Bool>> {
 }
 
 pub fn no_sidecars(count: Size) -> Sidecars {
-  Sidecars {
-    of_files: links_of(count, []),
-    of_folders: links_of(count, []),
-    has_ending: List.filled(count, false),
-    places: List.filled(count, (0, 0)),
-  }
+  Sidecars(
+    links_of(count, []),
+    links_of(count, []),
+    List.filled(count, false),
+    List.filled(count, (0, 0)),
+  )
 }
 
 // File n is called "fn", and has 2^n bytes, so that a total shows just which files are in it.

@@ -69,12 +69,38 @@ proof fn holding_follows_chain(
   )
 }
 
+// A sidecar's file is earlier in the order, and has passed its holder on.
+proof fn sidecar_is_held_already(project: Project, fates: [Fate], holders: [Holder], at: Size) {
+  require are_consistent(project, fates) and are_settled(project, fates, holders)
+  require at < project.order.files.size and fates[project.order.files[at]] == :leftover
+  require every done in 0..at {
+    if fates[project.order.files[done]] == :leftover {
+      holders[project.order.files[done]] != :nobody
+    }
+  }
+
+  claim if project.sidecars.is_of_a_file(project.order.files[at]) {
+    holders[project.order.files[at]] != :nobody
+  }
+
+  sidecar = project.order.files[at]
+  if project.sidecars.owners(sidecar).first() is some(owner) {
+    prove project.sidecars.of_files.targets[owner].has(sidecar)
+    prove fates[owner] == :leftover and project.order.files.has(owner)
+    prove any done in 0..at { project.order.files[done] == owner }
+  }
+}
+
 pub fn find(project: Project, fates: [Fate]) -> List<Holder> {
   require fates.size == project.file_count()
   proved require are_consistent(project, fates)
   claim are_settled(project, fates, result) and are_true(project.links, result)
   claim every file in project.order.files {
     if fates[file] == :leftover { result[file] != :nobody }
+  }
+
+  claim every file in 0..result.size {
+    if is_lead(result, file) { not project.sidecars.is_of_a_file(file) }
   }
 
   var holders = List.filled(fates.size, Holder.nobody)
@@ -87,7 +113,19 @@ pub fn find(project: Project, fates: [Fate]) -> List<Holder> {
       }
     }
 
+    invariant every done in 0..at {
+      if fates[project.order.files[done]] == :leftover {
+        holders[project.order.files[done]] != :nobody
+      }
+    }
+
+    invariant every lead in 0..holders.size {
+      if is_lead(holders, lead) { not project.sidecars.is_of_a_file(lead) }
+    }
+
     if fates[file] == :leftover and holders[file] == :nobody {
+      proof sidecar_is_held_already(project, fates, holders, at)
+
       // If an earlier lead reached this file, it would hold it. If this file reached that lead,
       // they'd share a rank, and so be in one circle.
       prove every lead in 0..holders.size {

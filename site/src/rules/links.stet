@@ -17,6 +17,9 @@ pub fn Links.new(file_count: Size, references: [Reference]) -> Links {
   require references.all(it => it.from < file_count and it.to < file_count)
   claim result.file_count() == file_count
   claim every reference in references { result.targets[reference.from].has(reference.to) }
+  claim every from in 0..file_count {
+    every to in result.targets[from] { references.has(Reference { from, to }) }
+  }
 
   var links = Links {
     targets: List.filled(file_count, List<Size>()),
@@ -27,6 +30,20 @@ pub fn Links.new(file_count: Size, references: [Reference]) -> Links {
   links
 }
 
+fn Links.add_users(edit self, users: [Size], to: Size) {
+  require to < @file_count()
+  proved require every from in users { from < @file_count() }
+  claim @file_count() == (old self).file_count()
+  claim every one in 0..@file_count() {
+    every other in 0..@file_count() {
+      @targets[one].has(other)
+        == ((old self).targets[one].has(other) or (other == to and users.has(one)))
+    }
+  }
+
+  for from in users { @add(from, to) }
+}
+
 fn Links.add(edit self, from: Size, to: Size) {
   require from < @file_count() and to < @file_count()
 
@@ -34,15 +51,29 @@ fn Links.add(edit self, from: Size, to: Size) {
   @sources[to].push(from)
 }
 
-// Adds each of the other's references, and its reverse too if they're `mutual`.
-pub fn Links.add_all(edit self, other: Links, mutual: Bool = false) {
-  require other.file_count() == @file_count()
+// Has each of `users[file]` refer to that file too.
+pub fn Links.add_all(edit self, users: [List<Size>]) {
+  require users.size == @file_count()
+  proved require every to in 0..users.size {
+    every from in users[to] { from < users.size }
+  }
 
-  for from, targets in other.targets {
-    for to in targets {
-      @add(from, to)
-      if mutual { @add(to, from) }
+  claim @file_count() == users.size
+  claim every from in 0..users.size {
+    every to in 0..users.size {
+      @targets[from].has(to) == ((old self).targets[from].has(to) or users[to].has(from))
     }
+  }
+
+  for done, files in users {
+    invariant @file_count() == users.size and every from in 0..users.size {
+      every to in 0..users.size {
+        @targets[from].has(to)
+          == ((old self).targets[from].has(to) or (to < done and users[to].has(from)))
+      }
+    }
+
+    @add_users(files, done)
   }
 }
 

@@ -42,6 +42,7 @@ pub proof fn rank_follows_chain(order: Order, links: Links, from: Size, to: Size
 pub fn Order.new(links: Links, sidecars: Sidecars) -> Order {
   require sidecars.file_count() == links.file_count()
   claim result.is_safe(links) and ranks_are_circles(links, result.ranks)
+  claim if sidecars.are_tied_by(links) { sidecars.follow_their_files(result.files) }
 
   tops = List.filled_by(links.file_count(), file => is_top(file, links, sidecars))
   ranks = rank_files(links, Search(links, tops))
@@ -131,6 +132,10 @@ pub fn Order.select(self, is_chosen: [Bool]) -> List<Size> {
 
   claim every later in 0..result.size {
     every earlier in 0..later { @ranks[result[earlier]] <= @ranks[result[later]] }
+  }
+
+  claim every sidecars: Sidecars {
+    if sidecars.follow_their_files(@files) { sidecars.follow_their_files(result) }
   }
 
   @files.filter(file => is_chosen[file])

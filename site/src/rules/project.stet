@@ -32,6 +32,8 @@ pub type Project {
 }
   claim @links.file_count() == @assets.size and @order.is_safe(@links)
   claim ranks_are_circles(@links, @order.ranks)
+  claim @references.file_count() == @assets.size
+  claim @sidecars.are_tied_by(@links) and @sidecars.follow_their_files(@order.files)
   claim have_usable_paths(@assets)
   claim @matches.size == @assets.size
   claim every file in 0..@assets.size {
@@ -68,11 +70,16 @@ pub fn Project.new(
   proved require have_usable_paths(assets)
   claim result.assets == old assets
     and result.references == old references
+    and result.sidecars == old sidecars
     and result.patterns == old patterns
+  claim every from in 0..result.file_count() {
+    every to in result.references.targets[from] { result.links.targets[from].has(to) }
+  }
 
   var links = copy references
-  links.add_all(sidecars.of_files, mutual: true)
-  links.add_all(sidecars.of_folders)
+  links.add_all(sidecars.of_files.sources)
+  links.add_all(sidecars.of_files.targets)
+  links.add_all(sidecars.of_folders.sources)
   matches = assets.map(asset => matching(patterns, asset.path))
   Project { order: Order(links, sidecars), assets, references, sidecars, links, patterns, matches }
 }

@@ -3,7 +3,7 @@ import ./clusters {
   Cluster, can_go, counts_each_file_once, hangs_together, is_queued_or_shared, share_no_file,
 }
 import ./decisions { Decisions }
-import ./fates { Fate, chain_is_protected, decide }
+import ./fates { Fate, are_consistent, chain_is_protected, decide }
 import ./project { Project }
 
 // This is a file's fate, with the leftovers split by whether one cluster holds them or several do.
@@ -38,6 +38,11 @@ pub spec fn is_in_use(project: Project, decisions: Decisions, file: Size) -> Boo
 
 spec fn Review.spares(self, file: Size) -> Bool {
   not @removals.has(file) and every cluster in @queue { not cluster.files.has(file) }
+}
+
+spec fn Review.treats_alike(self, one: Size, other: Size) -> Bool {
+  @removals.has(one) == @removals.has(other)
+    and every cluster in @queue { cluster.files.has(one) == cluster.files.has(other) }
 }
 
 // Whatever refers to a removed file is removed too, either before it or along with it.
@@ -93,6 +98,21 @@ pub fn Review.new(project: Project, decisions: Decisions) -> Review {
   claim breaks_no_reference(project, result.removals)
   claim is_in_rank_order(project, result.removals)
 
+  // A file and its sidecars are never parted, and a cluster isn't named for one of those.
+  claim every file in 0..project.file_count() {
+    every sidecar in project.sidecars.of_files.targets[file] { result.treats_alike(file, sidecar) }
+  }
+
+  claim project.sidecars.follow_their_files(result.removals)
+  claim every cluster in result.queue { not project.sidecars.is_of_a_file(cluster.lead) }
+
+  // A folder's sidecar isn't removed while a file in the folder stays.
+  claim every file in 0..project.file_count() {
+    every sidecar in project.sidecars.of_folders.targets[file] {
+      if result.removals.has(sidecar) { result.removals.has(file) }
+    }
+  }
+
   // A deletion goes ahead if the file isn't in use, and all that lead to it were chosen too.
   claim every file in 0..project.file_count() {
     result.removals.has(file)
@@ -126,7 +146,32 @@ pub fn Review.new(project: Project, decisions: Decisions) -> Review {
   queue = clusters.queue(project, decided)
   removals = project.order.select(decided.map(fate => fate == :deleted))
   places = find_places(queue, project.file_count())
+  proof sidecars_share_fates(project, decided, queue)
   Review { freed: project.bytes(removals), fates: decided, queue, removals, places }
+}
+
+// A file and its sidecar each refer to the other, so neither can go without it.
+proof fn sidecars_share_fates(project: Project, fates: [Fate], queue: [Cluster]) {
+  require are_consistent(project, fates)
+  require every cluster in queue { can_go(project, fates, cluster.files) }
+  claim every file in 0..fates.size {
+    every sidecar in project.sidecars.of_files.targets[file] {
+      (fates[file] == :deleted) == (fates[sidecar] == :deleted)
+        and every cluster in queue { cluster.files.has(file) == cluster.files.has(sidecar) }
+    }
+  }
+
+  claim every file in 0..fates.size {
+    every sidecar in project.sidecars.of_folders.targets[file] {
+      if fates[sidecar] == :deleted { fates[file] == :deleted }
+    }
+  }
+
+  prove every file in 0..fates.size {
+    every sidecar in project.sidecars.of_files.targets[file] {
+      project.links.sources[file].has(sidecar) and project.links.sources[sidecar].has(file)
+    }
+  }
 }
 
 fn find_places(queue: [Cluster], file_count: Size) -> List<Size?> {
@@ -223,7 +268,23 @@ spec fn are_circles(project: Project, steps: [List<Size>]) -> Bool {
   }
 }
 
-// The removals in steps. A step is one file, or a circle of files, which can only go together.
+// A file's sidecar goes in the file's own step, and a folder's no sooner than any file inside.
+spec fn leave_no_sidecar_apart(project: Project, steps: [List<Size>]) -> Bool {
+  every at, step in steps {
+    every file in 0..project.file_count() {
+      (every sidecar in project.sidecars.of_files.targets[file] {
+        step.has(file) == step.has(sidecar)
+      })
+        and every sidecar in project.sidecars.of_folders.targets[file] {
+          if step.has(sidecar) {
+            any done in 0..at + 1 { steps[done].has(file) }
+          }
+        }
+    }
+  }
+}
+
+// The removals in steps. A step is one file, or a circle of files, along with their sidecars.
 pub fn Review.steps(self, project: Project) -> List<List<Size>> {
   claim result.flat_map(step => step) == @removals
   claim every step in result { step.size > 0 }
@@ -231,6 +292,10 @@ pub fn Review.steps(self, project: Project) -> List<List<Size>> {
   // `Review.new` claims these two conditions of its project.
   claim if is_in_rank_order(project, @removals) and breaks_no_reference(project, @removals) {
     can_stop_after_any(project, result) and are_circles(project, result)
+  }
+
+  claim if is_in_rank_order(project, @removals) and breaks_no_reference(project, @removals) {
+    leave_no_sidecar_apart(project, result)
   }
 
   ranks = project.order.ranks
@@ -255,9 +320,10 @@ pub fn Review.steps(self, project: Project) -> List<List<Size>> {
   }
 
   prove if is_in_rank_order(project, @removals) and breaks_no_reference(project, @removals) {
-    can_stop_after_any(project, steps)
+    can_stop_after_any(project, steps) and leave_no_sidecar_apart(project, steps)
   } by {
     rank_order_is_safe(project, @removals, steps)
+    sidecars_keep_step(project, steps)
   }
 
   steps
@@ -282,5 +348,22 @@ proof fn rank_order_is_safe(project: Project, removals: [Size], steps: [List<Siz
         removals.has(from) and project.order.ranks[from] <= project.order.ranks[file]
       }
     }
+  }
+}
+
+// Neither a file nor its sidecar goes later than the other, and no file is in two steps.
+proof fn sidecars_keep_step(project: Project, steps: [List<Size>]) {
+  require go_by_rank(project, steps) and can_stop_after_any(project, steps)
+  claim leave_no_sidecar_apart(project, steps)
+
+  prove every file in 0..project.file_count() {
+    (every sidecar in project.sidecars.of_files.targets[file] {
+      project.links.sources[file].has(sidecar)
+        and project.links.sources[sidecar].has(file)
+        and project.order.ranks[file] == project.order.ranks[sidecar]
+    })
+      and every sidecar in project.sidecars.of_folders.targets[file] {
+        project.links.sources[sidecar].has(file)
+      }
   }
 }

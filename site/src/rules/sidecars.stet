@@ -1,15 +1,52 @@
 // Which files are there only to describe another file or a folder, as rock.png.meta is.
 import ./links { Links }
 
-pub data Sidecars {
+pub type Sidecars {
   // From each file to its own sidecars.
-  of_files: Links,
+  pub readonly of_files: Links,
   // From each file to the sidecars of all the folders that it's in.
-  of_folders: Links,
+  pub readonly of_folders: Links,
   // For each file, whether its path has a listed ending.
   has_ending: List<Bool>,
   // Sidecars that go in one step are sorted by this, which puts each after what it belongs to.
-  places: List<(Int, Int)>,
+  pub readonly places: List<(Int, Int)>,
+}
+  claim @of_files.file_count() == @has_ending.size and @of_folders.file_count() == @has_ending.size
+  claim are_placed_in_order(@of_files, @places)
+
+spec fn are_placed_in_order(of_files: Links, places: [(Int, Int)]) -> Bool {
+  places.size == of_files.file_count() and every file in 0..places.size {
+    every sidecar in of_files.targets[file] { places[file] < places[sidecar] }
+  }
+}
+
+pub fn Sidecars.new(
+  take of_files: Links,
+  take of_folders: Links,
+  take has_ending: List<Bool>,
+  take places: List<(Int, Int)>,
+) -> Sidecars {
+  require of_files.file_count() == has_ending.size and of_folders.file_count() == has_ending.size
+  proved require are_placed_in_order(of_files, places)
+
+  Sidecars { of_files, of_folders, has_ending, places }
+}
+
+// A file and its sidecar refer to each other, and each file in a folder refers to the folder's.
+pub spec fn Sidecars.are_tied_by(self, links: Links) -> Bool {
+  links.file_count() == @file_count() and every file in 0..@file_count() {
+    (every sidecar in @of_files.targets[file] {
+      links.targets[file].has(sidecar) and links.targets[sidecar].has(file)
+    }) and every sidecar in @of_folders.targets[file] { links.targets[file].has(sidecar) }
+  }
+}
+
+// No sidecar is in this list before a file that it belongs to.
+pub spec fn Sidecars.follow_their_files(self, files: [Size]) -> Bool {
+  every later in 0..files.size {
+    files[later] < @file_count()
+      and every earlier in 0..later { not @of_files.targets[files[later]].has(files[earlier]) }
+  }
 }
 
 pub fn Sidecars.file_count(self) -> Size { @has_ending.size }

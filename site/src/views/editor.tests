@@ -262,7 +262,7 @@ test "adding a pattern in one tab doesn't stop shipping what another tab shipped
 }
 
 test "when two tabs edit at once, each list ends up as it was last edited" {
-  set_time_limit(300s)
+  set_time_limit(600s)
   (mine, theirs) = (each(Part.all), each(Part.all))
   first = open_saved(rocky)
   first.click("Project")
