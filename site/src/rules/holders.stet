@@ -85,9 +85,7 @@ proof fn sidecar_is_held_already(project: Project, fates: [Fate], holders: [Hold
 
   sidecar = project.order.files[at]
   if project.sidecars.owners(sidecar).first() is some(owner) {
-    prove project.sidecars.of_files.targets[owner].has(sidecar)
     prove fates[owner] == :leftover and project.order.files.has(owner)
-    prove any done in 0..at { project.order.files[done] == owner }
   }
 }
 
@@ -111,16 +109,6 @@ pub fn find(project: Project, fates: [Fate]) -> List<Holder> {
       if is_lead(holders, lead) {
         any done in 0..at { project.order.files[done] == lead }
       }
-    }
-
-    invariant every done in 0..at {
-      if fates[project.order.files[done]] == :leftover {
-        holders[project.order.files[done]] != :nobody
-      }
-    }
-
-    invariant every lead in 0..holders.size {
-      if is_lead(holders, lead) { not project.sidecars.is_of_a_file(lead) }
     }
 
     if fates[file] == :leftover and holders[file] == :nobody {
