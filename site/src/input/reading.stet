@@ -6,12 +6,29 @@ import ../rules/project { Asset, Project }
 import ./catalog { Catalog, covers }
 import ./endings
 import ./file_list
-import ./references
+import ./references { Found }
 import ./sources { Line, Part, Problem, Sources, has_error, lines_of, unquote }
 
 pub data Reading { project: Project, problems: List<Problem> }
 
 pub fn Reading.has_errors(self) -> Bool { @problems.any(problem => problem.severity == :error) }
+
+// A file refers to all that its lines name. If a line's user isn't listed, what it names ships.
+spec fn loses_no_reference(pasted: Str, keys: [Text], project: Project) -> Bool {
+  opaque
+
+  keys.size == project.file_count() and every line in lines_of(:references, pasted) {
+    if references.split(line.text) is some((source, _, used)) {
+      every to, target in project.assets {
+        if references.names(used, source, keys[to]) {
+          (target.is_shipped or keys.has(paths.key(source))) and every from in 0..keys.size {
+            if keys[from] == paths.key(source) { project.links.targets[from].has(to) }
+          }
+        }
+      }
+    }
+  }
+}
 
 pub fn read(pasted: Sources) -> Reading {
   // No shipped file is lost, and a slip that would leave the game unprotected is an error.
@@ -29,33 +46,15 @@ pub fn read(pasted: Sources) -> Reading {
 
   claim result.has_errors() or any asset in result.project.assets { asset.is_shipped }
 
-  // No reference is lost. If its user isn't listed, what it names ships.
-  claim result.has_errors() or every line in lines_of(:references, pasted.references) {
-    if references.split(line.text) is some((source, _, used)) {
-      every to, target in result.project.assets {
-        if references.names(used, source, paths.key(target.path)) {
-          (target.is_shipped
-              or any user in result.project.assets { paths.key(user.path) == paths.key(source) })
-            and every from, user in result.project.assets {
-              if paths.key(user.path) == paths.key(source) {
-                result.project.links.targets[from].has(to)
-              }
-            }
-        }
-      }
-    }
-  }
+  spec keys = result.project.assets.map(asset => paths.key(asset.path))
+  claim result.has_errors() or loses_no_reference(pasted.references, keys, result.project)
 
   // A line that looks like the rest of the one above is never taken for a new reference.
   claim result.has_errors()
     or references.are_laid_out_alike(lines_of(:references, pasted.references))
 
   // Each sidecar belongs to just the files and folders that its path says, and no ending is lost.
-  claim endings.are_found_by(
-    endings.listed_in(pasted.endings),
-    result.project.assets.map(asset => paths.key(asset.path)),
-    result.project.sidecars,
-  )
+  claim endings.are_found_by(endings.listed_in(pasted.endings), keys, result.project.sidecars)
   claim result.has_errors() or endings.are_all_readable(pasted.endings)
 
   // No pattern is lost.
@@ -82,26 +81,32 @@ pub fn read(pasted: Sources) -> Reading {
   prove has_error(problems) or assets[shipped[0]].is_shipped
 
   links = Links(assets.size, found.between.keys())
-  prove every reference in found.between { links.targets[reference.from].has(reference.to) }
-  prove every file in found.from_outside { assets[file].is_shipped }
-  prove every file, asset in assets { paths.key(asset.path) == catalog.keys[file] }
-  prove has_error(problems) or every line in lines_of(:references, pasted.references) {
-    if references.split(line.text) is some((source, _, used)) {
-      every to, target in assets {
-        if references.names(used, source, catalog.keys[to]) {
-          (target.is_shipped or catalog.keys.has(paths.key(source)))
-            and every from in 0..assets.size {
-              if catalog.keys[from] == paths.key(source) { links.targets[from].has(to) }
-            }
-        }
-      }
+  pattern_lines = lines_of(:patterns, pasted.patterns)
+  project = Project(assets, links, sidecars, pattern_lines.map(line => read_pattern(line.text)))
+  prove has_error(problems) or loses_no_reference(pasted.references, catalog.keys, project) by {
+    if not has_error(problems) {
+      found_is_kept(pasted.references, catalog.keys, found, project)
     }
   }
 
-  pattern_lines = lines_of(:patterns, pasted.patterns)
-  project = Project(assets, links, sidecars, pattern_lines.map(line => read_pattern(line.text)))
   problems.append(idle_patterns(pattern_lines, project))
   Reading { project, problems }
+}
+
+proof fn found_is_kept(pasted: Str, keys: [Text], found: Found, project: Project) {
+  require keys.size == project.file_count()
+  require every file in found.from_outside { file < keys.size and project.assets[file].is_shipped }
+  require every reference in found.between {
+    reference.from < keys.size and project.links.targets[reference.from].has(reference.to)
+  }
+
+  require every line in lines_of(:references, pasted) {
+    if references.split(line.text) is some((source, _, used)) {
+      found.has_uses(keys, paths.key(source), source, used)
+    }
+  }
+
+  claim loses_no_reference(pasted, keys, project)
 }
 
 fn mark_shipped(edit assets: List<Asset>, files: [Size]) {
