@@ -72,8 +72,16 @@ pub fn Project.new(
     and result.references == old references
     and result.sidecars == old sidecars
     and result.patterns == old patterns
+
+  // A file holds just what it refers to, its sidecars, its owners and its folders' sidecars.
   claim every from in 0..result.file_count() {
-    every to in result.references.targets[from] { result.links.targets[from].has(to) }
+    every to in 0..result.file_count() {
+      result.links.targets[from].has(to)
+        == (result.references.targets[from].has(to)
+          or result.sidecars.of_files.targets[from].has(to)
+          or result.sidecars.of_files.targets[to].has(from)
+          or result.sidecars.of_folders.targets[from].has(to))
+    }
   }
 
   var links = copy references
