@@ -9,7 +9,7 @@ import ./file_list
 import ./references { Found }
 import ./sources { Line, Part, Problem, Sources, has_error, lines_of, unquote }
 
-pub data Reading { project: Project, problems: List<Problem> }
+pub data Reading { project: Project, catalog: Catalog, problems: List<Problem> }
 
 pub fn Reading.has_errors(self) -> Bool { @problems.any(problem => problem.severity == :error) }
 
@@ -90,7 +90,7 @@ pub fn read(pasted: Sources) -> Reading {
   }
 
   problems.append(idle_patterns(pattern_lines, project))
-  Reading { project, problems }
+  Reading { project, catalog, problems }
 }
 
 proof fn found_is_kept(pasted: Str, keys: [Text], found: Found, project: Project) {
