@@ -1,12 +1,16 @@
 // The page's state: the project, what's been decided about it, and which cluster is open.
 import storage
 import extra/undo
+import ./input/endings
+import ./input/folders
 import ./input/reading
 import ./input/sources { Sources }
 import ./rules/decisions { Decisions, Moves }
 import ./rules/doubts as doubting
+import ./rules/paths
 import ./rules/project { Project }
 import ./rules/review { Review }
+import ./rules/sweep { Sweep }
 import ./sample/sample
 
 // Each step is a copy of all the decisions, which may name tens of thousands of files.
@@ -100,6 +104,20 @@ pub fn without_doubtful(files: [Size]) -> List<Size> {
   }
 
   files.filter(file => not is_doubtful(file))
+}
+
+// The key of the folder that the file is in. It's empty for a file at the top.
+pub fn folder_of(file: Size) -> Text { paths.folder(@parsed.catalog.keys[file]) }
+
+// What deleting the folder with this key would add to the removal list.
+pub fn sweep_of(folder: Str) -> Sweep {
+  wanted = folders.contents(
+    folder,
+    @parsed.catalog,
+    endings.listed_in(@sources.endings),
+    @project.sidecars,
+  )
+  Sweep(@project, @review.fates, wanted)
 }
 
 // Each path is that of a file that's on the removal list already, or is among the chosen ones.

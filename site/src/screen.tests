@@ -18,6 +18,13 @@ pub fn open_cluster(tab: BrowserTab, name: Str) { tab.click(css(".entry-name", t
 // The figures for the whole project, and then for in the game, kept, shared, queued and to remove.
 pub fn totals(tab: BrowserTab) -> Text { tab.texts(css("[aria-label=Space] dd")).join(", ") }
 
+// Each row of the removal list, as in "1 old.scene".
+pub fn steps(tab: BrowserTab) -> List<Text> {
+  tab.click("Removal list")
+  (numbers, paths) = (tab.texts(css("td:first-child")), tab.texts(css("td .file-link")))
+  List.filled_by(paths.size, at => "{numbers[at]} {paths[at]}")
+}
+
 pub fn change(tab: BrowserTab, list: Str, text: Str) {
   tab.click("Project")
   tab.type(list, text)

@@ -1,4 +1,5 @@
-// What a person can do about a file or a cluster, and what the page says when they've done it.
+// What a person can do about a file, a cluster or a folder, and what the page says when they've
+// done it.
 import widgets/dialog
 import widgets/toasts
 import ./cleanup
@@ -38,8 +39,33 @@ pub action delete(files: List<Size>) {
     chosen = cleanup.project.sidecars.family(files).keys()
   }
 
+  add_to_list(chosen)
+}
+
+pub action delete_folder(folder: Text) {
+  skip if running
+
+  files = cleanup.sweep_of(folder).files
+  if files.any(file => cleanup.is_doubtful(file)) {
+    asked_about = sizes_by_path(files)
+    if not await confirm_doubtful(files) { return }
+
+    // Another tab may have changed the lists or the decisions, and then the button's count is
+    // wrong.
+    files_now = cleanup.sweep_of(folder).files
+    if sizes_by_path(files_now) == asked_about {
+      add_to_list(files_now)
+    } else {
+      toasts.show("Another tab changed this folder, so nothing was deleted.")
+    }
+  } else {
+    add_to_list(files)
+  }
+}
+
+fn add_to_list(files: [Size]) {
   freed_before = copy cleanup.review.freed
-  cleanup.delete(chosen)
+  cleanup.delete(files)
   toasts.show("Added {words.size(cleanup.review.freed - freed_before)} to the removal list.")
 }
 
@@ -58,6 +84,10 @@ fn confirm_doubtful(files: [Size]) -> Bool {
 
 fn paths_of(files: [Size]) -> List<Text?> {
   files.map(file => cleanup.project.assets.get(file)?.path)
+}
+
+fn sizes_by_path(files: [Size]) -> Map<Text, Size> {
+  Map.of(files, file => (cleanup.project.assets[file].path, cleanup.project.assets[file].bytes))
 }
 
 fn name_of(file: Size) -> Text { paths.name(cleanup.project.path(file)) }

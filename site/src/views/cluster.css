@@ -17,6 +17,9 @@ h2 { font-size: 1.6rem }
 .delete { background: var(--deleted); color: var(--card) }
 .keep:hover, .delete:hover { filter: brightness(1.1) }
 
+.folder { max-width: 100%; height: auto; text-align: start; white-space: normal; overflow-wrap: anywhere }
+.spared { flex-basis: 100%; font-size: 0.8rem }
+
 kbd { border: 1px solid; background: none; box-shadow: none; color: inherit; font-size: 0.7rem; opacity: 0.75 }
 
 @media (max-width: 40rem) {

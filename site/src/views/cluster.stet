@@ -51,6 +51,7 @@ fn story(cluster: Cluster) -> Text {
 // The next cluster takes this one's place at once, so a double click's second half is ignored.
 view Choices(cluster: Cluster) {
   live certain = cleanup.without_doubtful(cluster.files)
+  live folder = cleanup.folder_of(cluster.lead)
 
   <div class="row">
     <button class="keep" on.click={if event.click_count < 2 { verdicts.keep(cluster.lead) }}>
@@ -65,7 +66,29 @@ view Choices(cluster: Cluster) {
         <kbd aria-hidden="true">"S"</kbd>
       </button>
     }
+    if @folder != "" {
+      <FolderChoice folder={@folder} name={paths.folder(cleanup.project.path(cluster.lead))}/>
+    }
   </div>
+}
+
+view FolderChoice(folder: Str, name: Str) {
+  live sweep = cleanup.sweep_of(folder)
+
+  <button
+    class="ghost folder"
+    disabled={@sweep.files.is_empty()}
+    on.click={if event.click_count < 2 { verdicts.delete_folder(folder) }}
+  >
+    <Icon name={icons.folder_x}/>
+    "Delete folder {name} ({words.files(@sweep.files.size)}, {words.size(@sweep.bytes)})"
+  </button>
+  if @sweep.spared > 0 {
+    <p class="muted spared">
+      "Deleting the folder leaves {words.files(@sweep.spared)} that the game, a kept file or a "
+      "leftover outside it still needs."
+    </p>
+  }
 }
 
 view Warning(cluster: Cluster) {

@@ -1,17 +1,10 @@
 // What the page shows and does for projects that have sidecars.
 import test_tabs { BrowserTab, css, open_tab }
 import ../input/sources { Sources }
-import ../screen { change, listed, open_cluster, open_saved, queue, totals }
+import ../screen { change, listed, open_cluster, open_saved, queue, steps, totals }
 import ../trials { folders, footsteps, imports, materials, rocks }
 
 with test_tabs
-
-// Each row of the removal list, as in "1 old.scene".
-fn steps(tab: BrowserTab) -> List<Text> {
-  tab.click("Removal list")
-  (numbers, paths) = (tab.texts(css("td:first-child")), tab.texts(css("td .file-link")))
-  List.filled_by(paths.size, at => "{numbers[at]} {paths[at]}")
-}
 
 fn open_details(tab: BrowserTab, path: Str) {
   if tab.is_visible("Close") { tab.click("Close") }
