@@ -175,3 +175,20 @@ test "a yes deletes the same files if another tab has only renumbered them" {
   first.click("Delete anyway")
   expect queue(first) == ["big.png 900 B"] and totals(first).ends_with("140 B 2 files")
 }
+
+test "a long folder name doesn't push the button off a phone's screen" {
+  folder = each("abandoned_level".repeat(12), "Old Levels/".repeat(12) + "x")
+  tab = open_saved(game("{folder}/a.png 500"))
+  tab.resize(320, 800)
+  expect button_for(tab, "a.png") == "Delete folder {folder}/ (1 file, 500 B)"
+  box = tab.bounding_box(css("button.folder"))
+  expect 0 <= box.x and box.x + box.width <= 320
+  expect not tab.overflows_horizontally(css("html"))
+  expect not tab.overflows_horizontally(css("button.folder"))
+}
+
+test "the help tells of the button" {
+  tab = open_tab("/")
+  tab.click("Help")
+  expect tab.has_text(css("dialog"), "Delete folder takes the files in the open cluster's folder")
+}

@@ -31,6 +31,10 @@ pub view Help(on.close) {
         ", such as rock.png.meta, stays and goes with its file. A folder's stays while any file in "
         "that folder does. List their endings on the Project screen."
       </p>
+      <p>
+        <strong>"Delete folder"</strong>
+        " takes the files in the open cluster's folder, at any depth, unless one that stays needs them."
+      </p>
       <shortcuts.Sheet commands={keys.all_commands}/>
       <button on.click={on.close()}>"Close"</button>
     </div>
