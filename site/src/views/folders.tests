@@ -192,3 +192,11 @@ test "the help tells of the button" {
   tab.click("Help")
   expect tab.has_text(css("dialog"), "Delete folder takes the files in the open cluster's folder")
 }
+
+test "one click empties a queue of 20,000 clusters" {
+  set_time_limit(300s)
+  tab = open_saved(game(List.filled_by(20_000, at => "junk/t{at + 1}.png 1000").join("\n")))
+  expect button_for(tab, "t2.png") == "Delete folder junk/ (20,000 files, 20 MB)"
+  tab.click(css("button.folder"))
+  expect queue(tab).is_empty() and tab.is_visible("Removing 20,000 files will free 20 MB.")
+}
