@@ -34,6 +34,7 @@ live recorded = @saved_decisions.all.get(record) else Decisions {}
 pub live are_decisions_unreadable = @saved_decisions.unreadable.has(record)
 
 live parsed = reading.read(@sources)
+live listed_endings = endings.listed_in(@sources.endings)
 pub live project = @parsed.project
 pub live problems = @parsed.problems
 pub live has_errors = @parsed.has_errors()
@@ -111,12 +112,13 @@ pub fn folder_of(file: Size) -> Text { paths.folder(@parsed.catalog.keys[file]) 
 
 // What deleting the folder with this key would add to the removal list.
 pub fn sweep_of(folder: Str) -> Sweep {
-  wanted = folders.contents(
-    folder,
-    @parsed.catalog,
-    endings.listed_in(@sources.endings),
-    @project.sidecars,
-  )
+  // It takes nothing that's in use, and nothing from outside the folder but the folder's sidecars.
+  claim every file in result.files {
+    @review.fates.get(file) == :leftover
+      and folders.belongs_to(folder, @parsed.catalog.keys, @listed_endings, @project.sidecars, file)
+  }
+
+  wanted = folders.contents(folder, @parsed.catalog, @listed_endings, @project.sidecars)
   Sweep(@project, @review.fates, wanted)
 }
 

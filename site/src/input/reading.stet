@@ -47,6 +47,7 @@ pub fn read(pasted: Sources) -> Reading {
   claim result.has_errors() or any asset in result.project.assets { asset.is_shipped }
 
   spec keys = result.project.assets.map(asset => paths.key(asset.path))
+  claim result.catalog.keys == keys
   claim result.has_errors() or loses_no_reference(pasted.references, keys, result.project)
 
   // A line that looks like the rest of the one above is never taken for a new reference.
