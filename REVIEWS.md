@@ -81,3 +81,100 @@ Each of these looks deliberate, or is a gap that README.md names. I saw each, an
   `art\old.png` becomes `rm -- art/old.png`. Both failed and stopped the script.
 - **One file under two spellings counts twice.** `/art/old.png 500` and `art/old.png 500` free 1,000
   bytes, with no warning, though a slash at the start is ignored in other names.
+
+## 2027-01-09, of 2258cdc
+
+This looked where the review above didn't, and its four bugs weren't tried again. I drove the built page
+in Chromium, and ran some scripts on real folders. I tried names that look like comments or sizes, CSV,
+`du`, UTF-16, one project inside another, 30 more lines of code, keys behind dialogs, a frozen tab, the
+Back button, a reload straight after a click, and each screen at 50,000 files. I also made 2,362 random
+moves in about 280 small projects with sidecars and circles, against a model written apart from the code.
+The queue, marks, questions, folder button, Undo and script order all agreed with it.
+
+### Bugs, worst first
+
+**1. Files that the game uses are offered, if a folder at the top has a name like `# Main`.**
+
+- Input: the files are `./boot.scene 1`, `./# Main/town.scene 40` and `./art/rock.png 500`, or what
+  README.md's `find` command prints for them. `boot.scene` ships, and the references are:
+
+      boot.scene -> # Main/town.scene
+      # Main/town.scene -> art/rock.png
+
+- Right answer: an empty queue, by SPEC.md's first rule, or else an error on the second line. That line
+  starts with a listed file, and neither README.md nor the page says that a pasted line can be a comment.
+  The queue is empty if the line starts with `./`.
+- What it did: it offered rock.png with no warning, and D wrote `rm -- art/rock.png`. With no reference
+  to town.scene, the shipped lines `boot.scene` and `# Main/` offer it too, though README.md calls it
+  proved that every file that a shipped line covers is shipped. The file line `# Main/old.png 40` also
+  vanishes with no warning.
+
+**2. A loaded file isn't marked doubtful, if its name is inside a method call on another string.**
+
+This is like bug 1 above, but these lines have no `{` or `->`.
+
+- Input: the files are `boot.scene 1`, `sprite.gd 2` and `icons/item_axe.png 50`. The reference is
+  `boot.scene -> sprite.gd`, and `boot.scene` ships. The pattern is this line of GDScript:
+
+      $"Sprite".set_texture(load("res://icons/%s.png" % n))
+
+- Right answer: item_axe.png is doubtful, and D asks first. README.md says that each string that isn't
+  joined starts another name. It is marked if the line is `$"Sprite".texture = load(…)`.
+- What it did: it read the line as just `*sprite*`. There was no mark or warning, and D deleted the file
+  with no question. With `__init__.py` in place of sprite.gd, Python's
+  `"_".join(["icons/item", n]) + ".png"` does the same, and is read as `_*`.
+
+**3. In a comma-separated file list, digits of a path are taken into the size.**
+
+- Input: `boot.scene` ships and uses a.png. The files are `1,boot.scene`, `2,a.png`,
+  `2048,010 Intro/sky.png` and `90000,art/big.png`. Delete sky.png's cluster.
+- Right answer: `010 Intro/sky.png` frees 2,048 bytes, and comes after big.png. Or the line is an error,
+  as `300 b side.ogg` is. Every other line has a comma after its size, and `2048,010` isn't how thousands
+  are written.
+- What it did: with no warning, sky.png came first at 2 MB. The script says that it frees 2,048,010 bytes,
+  and has `rm -- Intro/sky.png`, which is another path. With sizes last, `data/Level 2,512` likewise
+  becomes `data/Level` at 2,512 bytes. And `"12"" vinyl.png",30`, which is how a spreadsheet writes
+  `12" vinyl.png`, keeps all four quotes in its path.
+
+**4. References such as `**/rock.png` freeze the page for a minute and a half, though each covers one file.**
+
+- Input: `boot.scene 1` ships. There are 50,000 more files, from
+  `Assets/Art/Levels/level_000/Textures/tex_00000.png` on, with 100 in each level. Each of the first
+  25,000 uses the one that's 25,000 later, as `**/tex_25000.png`. That's the way to write references for an
+  engine that finds files by name alone.
+- Right answer: a queue in seconds. The same references with whole paths take one second. README.md only
+  warns of names that cover many files, as in bug 3 above.
+- What it did: the build took 87 seconds, and a reload took 44. With 3,000 such references they took 12
+  and 6. The totals were right.
+
+**5. The shell script can't remove a very large circle.**
+
+- Input: bug 4's files, where each of the 50,000 uses the next, and the last uses the first. Delete the
+  cluster, and run the shell script on Linux, in a folder that has those files.
+- Right answer: the files are removed, or the page says that the step is too long for a shell.
+- What it did: it wrote one command of 2.5 MB. That failed with `rm: Argument list too long`, and
+  removed nothing.
+
+### For the owner to decide
+
+I saw each of these. Each may be deliberate, but could hurt a user.
+
+- **`res://` in a project inside another means only the outer one's top.** If demo/main.tscn ships, and
+  both icon.svg and demo/icon.svg are listed, `demo/main.tscn -> res://icon.svg` offers demo/icon.svg with
+  no warning. Written as `icon.svg` or `/icon.svg`, the name protects both.
+- **A deletion carries over to a different file at the same path.** Delete `src/logo.psd 90`, and build a
+  list that has `src/logo.psd 77000000`. It's still on the removal list, with no question or notice.
+- **A kept file that moves is offered again with no notice.** Keep art/logo.psd, and build a list that has
+  src/logo.psd in its place. A build only asks about deletions that it can't find.
+- **Ctrl+Z on the Project screen takes back a keep unseen.** Keep a cluster, edit a list, choose **Discard
+  changes**, and press Ctrl+Z to get the edit back. That screen says nothing, and the cluster is in the
+  queue again.
+- **An empty folder is offered as a file, and stops the script.** That happens with what `du -ab` prints,
+  whose other folders are left out. `rm -- art/empty` failed with "Is a directory". Even
+  `art/empty/ 4096`, with its slash, is read as a file.
+- **The git script stops at the first file that git doesn't track,** and README.md's `find` command lists
+  those files too.
+- **A list that's opened from a file with only carriage returns is one line,** though its field shows
+  several. If the references start with `# exported`, they're all dropped with no warning.
+- **Two more kinds of pattern mark nothing, with a warning:** Swift's `"sfx/step_\(n).wav"`, and a module's
+  name with dots, as in Lua's `require("sfx." .. n)`.
