@@ -1,0 +1,43 @@
+// Which pasted lines are comments, when a name could be taken for one.
+import ../rules/doubts
+import ./outcomes { complaints, queued }
+import ./reading
+import ./sources { Sources }
+
+const town = Sources {
+  files: "./boot.scene 1\n./# Main/town.scene 40\n./art/rock.png 500",
+  references: "# Main/town.scene -> art/rock.png",
+  shipped: "boot.scene",
+}
+
+test "a reference may start with a listed folder that's named like a comment" {
+  pasted = Sources { ..town, references: "boot.scene -> # Main/town.scene\n{town.references}" }
+  expect queued(pasted).is_empty() and complaints(pasted).is_empty()
+  expect complaints(Sources { ..pasted, references: "{pasted.references}\n# exported" })
+    == ["error in references 3"]
+}
+
+test "a shipped line may be a folder that's named like a comment" {
+  expect queued(Sources { ..town, shipped: "boot.scene\n# Main/" }).is_empty()
+}
+
+test "a pattern may start with a folder that's named like a comment" {
+  pasted = Sources { ..town, patterns: "# Main/*.scene" }
+  expect queued(pasted) == ["# Main/town.scene 540"]
+  expect doubts.find(reading.read(pasted).project)[1..] == [:matched, :needed]
+}
+
+const commented = Sources {
+  files: "# my game\nboot.scene 1\na.png 20\n#b.png 7",
+  references: "# exported\n# boot.scene -> a.png\nboot.scene -> #b.png",
+  shipped: "boot.scene",
+}
+
+test "comments are left out if no listed name is like one" {
+  expect queued(commented) == ["a.png 20"] and complaints(commented).is_empty()
+}
+
+test "a comment in the file list that could be a file is refused" {
+  expect complaints(Sources { ..commented, files: "{commented.files}\n# Main/old.png 40" })
+    == ["error in files 5"]
+}
