@@ -41,3 +41,37 @@ test "a comment in the file list that could be a file is refused" {
   expect complaints(Sources { ..commented, files: "{commented.files}\n# Main/old.png 40" })
     == ["error in files 5"]
 }
+
+const name_pieces: List<Text> = [" ", "#", "Main", "é", "2", ".x"]
+
+type NamePiece = Int where 0 <= it < name_pieces.size
+type NameEnd = List<NamePiece> where it.size <= 3
+
+fn name_with_hash(end: NameEnd) -> Text { "#{end.map(at => name_pieces[at]).join("")}".trim() }
+
+test "a listed name that starts with # never turns its line into a comment" (
+  end: NameEnd,
+  is_folder: Bool,
+) {
+  name = name_with_hash(end)
+  path = if is_folder { "{name}/town.scene" } else { name }
+  files = "boot.scene 1\nrock.png 500\n\"{each("", "./", "/", "res://")}{path}\" 40"
+  indent = each("", " \t")
+  pasted = Sources {
+    files,
+    references: "{indent}{path} -> rock.png",
+    shipped: "boot.scene\n{indent}{name}",
+    patterns: "{indent}{path}",
+  }
+
+  expect queued(pasted).is_empty() and complaints(pasted).is_empty()
+  expect reading.read(pasted).project.matches[2] == [0]
+}
+
+test "a file whose name starts with # is listed, or its line is refused" (end: NameEnd) {
+  path = name_with_hash(end) + each("", "/old.png")
+  line = path + each(" 40", "\t40", ",40", " 2.4 MB", `,"4,000"`, " 1,5 MB")
+  pasted = Sources { ..commented, files: "{commented.files}\n{line}", references: "a.png -> a.png" }
+  expect complaints(pasted) == ["error in files 5"]
+    or reading.read(pasted).project.assets.any(asset => asset.path == path)
+}
