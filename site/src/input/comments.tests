@@ -75,3 +75,28 @@ test "a file whose name starts with # is listed, or its line is refused" (end: N
   expect complaints(pasted) == ["error in files 5"]
     or reading.read(pasted).project.assets.any(asset => asset.path == path)
 }
+
+test "an error on a line that looks like a comment says why it was read" {
+  pasted = Sources { ..town, references: "# exported\nexported", shipped: "boot.scene\n# levels" }
+  why = "This list has no comments, since “# Main” is a name in the file list."
+  expect reading.read(pasted).problems.map(it => it.message) == [
+    "Write a file and what it uses, as in “a.scene -> b.png, c.png”. {why}",
+    "Write a file and what it uses, as in “a.scene -> b.png, c.png”.",
+    "Nothing in the file list matches # levels. {why}",
+  ]
+}
+
+test "a name like a comment leaves the comments among the files and endings, and a deeper one leaves them all" {
+  expect complaints(Sources { ..town, files: "# my game\n#\n{town.files}", endings: "# none" })
+    .is_empty()
+  expect queued(Sources { ..commented, files: "{commented.files}\nart/# old/c.png 3" })
+    == ["a.png 20", "art/# old/c.png 3"]
+}
+
+test "a refused comment doesn't change which end of the other lines has the sizes" {
+  expect complaints(Sources {
+    ..commented,
+    files: "# build 7\n# of 2027\n1 boot.scene",
+    references: "boot.scene -> boot.scene",
+  }) == ["error in files 1", "error in files 2"]
+}

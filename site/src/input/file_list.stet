@@ -2,7 +2,7 @@
 import settings
 import ../rules/paths
 import ../rules/project { Asset, have_usable_paths }
-import ./sources { Line, Problem, lines_of, unquote }
+import ./sources { Line, Problem, all_lines_of, lines_of, looks_like_comment, unquote }
 
 const separators = ascii_set(" \t,")
 const digits = ascii_set("0123456789")
@@ -14,7 +14,14 @@ pub fn read(pasted: Str, edit problems: List<Problem>) -> List<Asset> {
   claim have_usable_paths(result)
 
   // Each line gives a file, or else is pointed out.
-  claim result.size + problems.size == (old problems).size + lines_of(:files, pasted).size
+  claim result.size + problems.size
+    == (old problems).size + lines_of(:files, pasted).size + file_like_comments(pasted).size
+
+  for line in file_like_comments(pasted) {
+    problems.push(
+      line.error("This could be a file or a comment. Put ./ before it, or take it out.")
+    )
+  }
 
   lines = lines_of(:files, pasted)
   (entries, are_sizes_first) = read_entries(lines)
@@ -54,6 +61,11 @@ pub fn read(pasted: Str, edit problems: List<Problem>) -> List<Asset> {
   assets
 }
 
+fn file_like_comments(pasted: Str) -> List<Line> {
+  all_lines_of(:files, pasted)
+    .filter(line => looks_like_comment(line.text) and split_size_last(line.text) is not none)
+}
+
 spec fn is_one_line(entry: Asset?) -> Bool {
   if entry is some(asset) { not asset.path.has('\n') }
 }
@@ -76,10 +88,15 @@ fn read_entries(lines: [Line]) -> (List<Asset?>, Bool) {
 fn read_size_last(text: Str) -> Asset? {
   claim is_one_line(result)
 
+  fields = try split_size_last(text)
+  if is_decimal_comma(text, fields.path.size) { none } else { asset_of(fields.path, fields.bytes) }
+}
+
+fn split_size_last(text: Str) -> Fields? {
   // The earliest split gives the longest size, so "2.4 MB" and "1,024" are read whole.
   for at in 0..text.size {
     if separators.has(text[at]) and read_size(text[at + 1..]) is some(bytes) {
-      return if is_decimal_comma(text, at) { none } else { asset_of(text[..at], bytes) }
+      return Fields { size: text[at + 1..], path: text[..at], bytes }
     }
   }
 

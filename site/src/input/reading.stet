@@ -3,21 +3,21 @@ import ../rules/links { Links }
 import ../rules/paths
 import ../rules/patterns { Pattern }
 import ../rules/project { Asset, Project }
-import ./catalog { Catalog, covers }
+import ./catalog { Catalog, covers, top_name }
 import ./endings
 import ./file_list
 import ./references { Found }
-import ./sources { Line, Part, Problem, Sources, has_error, lines_of, unquote }
+import ./sources { Line, Part, Problem, Sources, has_error, looks_like_comment, unquote }
 
 pub data Reading { project: Project, catalog: Catalog, problems: List<Problem> }
 
 pub fn Reading.has_errors(self) -> Bool { @problems.any(problem => problem.severity == :error) }
 
 // A file refers to all that its lines name. If a line's user isn't listed, what it names ships.
-spec fn loses_no_reference(pasted: Str, keys: [Text], project: Project) -> Bool {
+spec fn loses_no_reference(lines: [Line], keys: [Text], project: Project) -> Bool {
   opaque
 
-  keys.size == project.file_count() and every line in lines_of(:references, pasted) {
+  keys.size == project.file_count() and every line in lines {
     if references.split(line.text) is some((source, _, used)) {
       every to, target in project.assets {
         if references.names(used, source, keys[to]) {
@@ -31,14 +31,18 @@ spec fn loses_no_reference(pasted: Str, keys: [Text], project: Project) -> Bool 
 }
 
 pub fn read(pasted: Sources) -> Reading {
+  // The lines below leave out comments, unless a listed name at the top looks like one.
+  claim (result.catalog.comment_like_name is not none)
+    == any asset in result.project.assets { looks_like_comment(top_name(asset.path)) }
+
   // No shipped file is lost, and a slip that would leave the game unprotected is an error.
-  claim every line in lines_of(:shipped, pasted.shipped) {
+  claim every line in result.catalog.lines_of(:shipped, pasted.shipped) {
     every asset in result.project.assets {
       if covers(paths.key(unquote(line.text)), paths.key(asset.path)) { asset.is_shipped }
     }
   }
 
-  claim every line in lines_of(:shipped, pasted.shipped) {
+  claim every line in result.catalog.lines_of(:shipped, pasted.shipped) {
     result.has_errors() or any asset in result.project.assets {
       covers(paths.key(unquote(line.text)), paths.key(asset.path))
     }
@@ -48,19 +52,24 @@ pub fn read(pasted: Sources) -> Reading {
 
   spec keys = result.project.assets.map(asset => paths.key(asset.path))
   claim result.catalog.keys == keys
-  claim result.has_errors() or loses_no_reference(pasted.references, keys, result.project)
+  claim result.has_errors()
+    or loses_no_reference(
+      result.catalog.lines_of(:references, pasted.references),
+      keys,
+      result.project,
+    )
 
   // A line that looks like the rest of the one above is never taken for a new reference.
   claim result.has_errors()
-    or references.are_laid_out_alike(lines_of(:references, pasted.references))
+    or references.are_laid_out_alike(result.catalog.lines_of(:references, pasted.references))
 
   // Each sidecar belongs to just the files and folders that its path says, and no ending is lost.
   claim endings.are_found_by(endings.listed_in(pasted.endings), keys, result.project.sidecars)
   claim result.has_errors() or endings.are_all_readable(pasted.endings)
 
   // No pattern is lost.
-  claim result.project.patterns.size == lines_of(:patterns, pasted.patterns).size
-  claim every at, line in lines_of(:patterns, pasted.patterns) {
+  claim result.project.patterns.size == result.catalog.lines_of(:patterns, pasted.patterns).size
+  claim every at, line in result.catalog.lines_of(:patterns, pasted.patterns) {
     if read_pattern(line.text) returns pattern { result.project.patterns[at] == pattern }
   }
 
@@ -69,45 +78,44 @@ pub fn read(pasted: Sources) -> Reading {
   if assets.is_empty() { problems.push(missing(:files, "List at least one file.")) }
 
   catalog = Catalog(assets)
-  found = references.read(pasted.references, catalog, edit problems)
+  reference_lines = catalog.lines_of(:references, pasted.references)
+  found = references.read(reference_lines, catalog, edit problems)
   if pasted.references.is_blank() and not assets.is_empty() {
     message = "With no references, every file that isn't named as shipped looks unused."
     problems.push(Problem { part: :references, line: none, severity: :warning, message })
   }
 
   sidecars = endings.read(pasted.endings, catalog, edit problems)
-  shipped = read_shipped(pasted.shipped, catalog, edit problems)
+  shipped = read_shipped(catalog.lines_of(:shipped, pasted.shipped), catalog, edit problems)
   mark_shipped(edit assets, shipped)
   mark_shipped(edit assets, found.from_outside)
   prove has_error(problems) or assets[shipped[0]].is_shipped
 
   links = Links(assets.size, found.between.keys())
-  pattern_lines = lines_of(:patterns, pasted.patterns)
+  pattern_lines = catalog.lines_of(:patterns, pasted.patterns)
   project = Project(assets, links, sidecars, pattern_lines.map(line => read_pattern(line.text)))
-  prove has_error(problems) or loses_no_reference(pasted.references, catalog.keys, project) by {
-    if not has_error(problems) {
-      found_is_kept(pasted.references, catalog.keys, found, project)
-    }
+  prove has_error(problems) or loses_no_reference(reference_lines, catalog.keys, project) by {
+    if not has_error(problems) { found_is_kept(reference_lines, catalog.keys, found, project) }
   }
 
   problems.append(idle_patterns(pattern_lines, project))
   Reading { project, catalog, problems }
 }
 
-proof fn found_is_kept(pasted: Str, keys: [Text], found: Found, project: Project) {
+proof fn found_is_kept(lines: [Line], keys: [Text], found: Found, project: Project) {
   require keys.size == project.file_count()
   require every file in found.from_outside { file < keys.size and project.assets[file].is_shipped }
   require every reference in found.between {
     reference.from < keys.size and project.links.targets[reference.from].has(reference.to)
   }
 
-  require every line in lines_of(:references, pasted) {
+  require every line in lines {
     if references.split(line.text) is some((source, _, used)) {
       found.has_uses(keys, paths.key(source), source, used)
     }
   }
 
-  claim loses_no_reference(pasted, keys, project)
+  claim loses_no_reference(lines, keys, project)
 }
 
 fn mark_shipped(edit assets: List<Asset>, files: [Size]) {
@@ -124,21 +132,19 @@ fn missing(part: Part, message: Str) -> Problem {
 }
 
 // A slip here could put the whole game in the queue, so every line has to match something.
-fn read_shipped(pasted: Str, catalog: Catalog, edit problems: List<Problem>) -> List<Size> {
+fn read_shipped(lines: [Line], catalog: Catalog, edit problems: List<Problem>) -> List<Size> {
   claim every file in result { file < catalog.keys.size }
   claim every file, key in catalog.keys {
-    result.has(file)
-      == any line in lines_of(:shipped, pasted) { covers(paths.key(unquote(line.text)), key) }
+    result.has(file) == any line in lines { covers(paths.key(unquote(line.text)), key) }
   }
 
-  claim every line in lines_of(:shipped, pasted) {
+  claim every line in lines {
     has_error(problems) or any key in catalog.keys { covers(paths.key(unquote(line.text)), key) }
   }
 
   claim has_error(problems) or not result.is_empty()
   claim (old problems).is_prefix_of(problems)
 
-  lines = lines_of(:shipped, pasted)
   if lines.is_empty() {
     problems.push(
       missing(:shipped, "Name at least one file that ships, or the whole game looks unused.")

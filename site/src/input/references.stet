@@ -2,7 +2,7 @@
 import ../rules/links { Reference }
 import ../rules/paths
 import ./catalog { Catalog, covers, covers_from }
-import ./sources { Line, Problem, has_error, lines_of, unquote }
+import ./sources { Line, Problem, has_error, unquote }
 
 const list_separators = ascii_set(",\t")
 
@@ -56,20 +56,19 @@ pub spec fn are_laid_out_alike(lines: [Line]) -> Bool {
   }
 }
 
-pub fn read(pasted: Str, catalog: Catalog, edit problems: List<Problem>) -> Found {
-  claim has_error(problems) or every line in lines_of(:references, pasted) {
+pub fn read(lines: [Line], catalog: Catalog, edit problems: List<Problem>) -> Found {
+  claim has_error(problems) or every line in lines {
     if split(line.text) is some((source, _, used)) {
       result.has_uses(catalog.keys, paths.key(source), source, used)
     }
   }
 
-  claim has_error(problems) or are_laid_out_alike(lines_of(:references, pasted))
+  claim has_error(problems) or are_laid_out_alike(lines)
 
   claim result.is_among(catalog.keys.size)
   claim (old problems).is_prefix_of(problems)
 
   var found = Found {}, list_separator: Separator? = none
-  lines = lines_of(:references, pasted)
   for at, line in lines {
     invariant has_error(problems) or every done in 0..at {
       if split(lines[done].text) is some((source, _, used)) {

@@ -33,29 +33,55 @@ pub spec fn has_error(problems: [Problem]) -> Bool {
   any problem in problems { problem.severity == :error }
 }
 
-// The text is trimmed, so `is_indented` says whether it started with a space or a tab.
-pub data Line { part: Part, number: Size, text: Str, is_indented: Bool }
+// The text is trimmed, so `is_indented` says whether it started with a space or a tab. If it looks
+// like a comment, `read_for` has the listed name that stops it from being one.
+pub data Line { part: Part, number: Size, text: Str, is_indented: Bool, read_for: Str? = none }
 
 pub fn Line.error(self, message: Str) -> Problem {
-  Problem { part: @part, line: @number, severity: :error, message }
+  var problem = Problem { part: @part, line: @number, severity: :error, message }
+  if @read_for is some(name) {
+    problem.message.add(" This list has no comments, since “{name}” is a name in the file list.")
+  }
+
+  problem
 }
 
 pub fn Line.warning(self, message: Str) -> Problem {
   Problem { part: @part, line: @number, severity: :warning, message }
 }
 
-// Leaves out blank lines and comments. A comment's # has a space after it, unlike one in a name.
-pub fn lines_of(part: Part, pasted: Str) -> List<Line> {
+pub fn looks_like_comment(text: Str) -> Bool { text == "#" or text.starts_with("# ") }
+
+// Leaves out blank lines and comments. There are no comments if a line could start with a listed
+// name that looks like one.
+pub fn lines_of(part: Part, pasted: Str, comment_like_name: Str? = none) -> List<Line> {
   claim result.map(line => line.text)
     == pasted.trim_prefix("\u{feff}")
       .lines()
       .map(whole => whole.trim())
-      .filter(text => not (text == "" or text == "#" or text.starts_with("# ")))
+      .filter(text => text != "" and (comment_like_name is not none or not looks_like_comment(text)))
+
+  var lines = List<Line>()
+  for line in all_lines_of(part, pasted) {
+    if not looks_like_comment(line.text) {
+      lines.push(line)
+    } else if comment_like_name is not none {
+      lines.push(Line { ..line, read_for: comment_like_name })
+    }
+  }
+
+  lines
+}
+
+// Leaves out only blank lines.
+pub fn all_lines_of(part: Part, pasted: Str) -> List<Line> {
+  claim result.map(line => line.text)
+    == pasted.trim_prefix("\u{feff}").lines().map(whole => whole.trim()).filter(text => text != "")
 
   var lines = List<Line>()
   for at, whole in pasted.trim_prefix("\u{feff}").lines() {
     text = whole.trim()
-    if text == "" or text == "#" or text.starts_with("# ") { continue }
+    if text == "" { continue }
     is_indented = whole.starts_with(" ") or whole.starts_with("\t")
     lines.push(Line { part, number: at + 1, text, is_indented })
   }

@@ -62,6 +62,11 @@ pub view Editor() {
     <div class="halves lists">
       for part in Part.all { <PartField part={part}/> }
     </div>
+    <p class="muted comments">
+      "A comment is a line that's just #, or starts with # and a space. In the file list, one that "
+      "could be a path and a size is an error. If a listed file or folder at the top has a name like "
+      "“# Main”, the references, shipped files and patterns have no comments."
+    </p>
   </div>
 }
 
