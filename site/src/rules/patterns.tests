@@ -178,3 +178,24 @@ test "a gap matches anything, whatever is written inside it" {
 
   expect missed.first() is none
 }
+
+test "a condition or a case's label doesn't hide the name that follows it" {
+  written = each(
+    `if mode == "hard" { play("sfx/alarm_" + n) }`,
+    `"hard" -> play("sfx/alarm_$n.wav")`,
+    `case "hard" -> play("sfx/alarm_" + n);`,
+    `case "hard" -> "sfx/alarm_" + n;`,
+    `clip = if mode == "hard" { "sfx/alarm_" + n } else { "sfx/x.wav" }`,
+  )
+  expect loads(written, "sfx/alarm_1.wav") and not loads(written, "music/theme.ogg")
+}
+
+test "a string that a method is called on doesn't hide a name, and a short argument isn't one" {
+  written = each(
+    `$"Sprite".set_texture(load("res://icons/%s.png" % n))`,
+    `"_".join(["icons/item", n]) + ".png"`,
+    `open("icons/" + name, "r")`,
+    `"icons/{}.png".format("s")`,
+  )
+  expect loads(written, "icons/item_axe.png") and not loads(written, "music/intro.ogg")
+}
