@@ -99,3 +99,85 @@ test "what's joined on after a folder marks nothing outside it" (line: SomeLine,
   code = Code.joined(0, :string(0), rest)
   expect not loads(line, code, "art/rock.png") and not loads(line, code, "art/vo/hit_b.wav")
 }
+
+// Each has a string of its own, and then a ~ where another line may go.
+const leads: List<Text> = [
+  `if mode == "hard" { ~ }`,
+  `if mode=="hard"{~}`,
+  `if "hard" == mode { ~ }`,
+  `if mode == "hard" + level { ~ }`,
+  `if "hard".equals(mode) { ~ }`,
+  `if mode == "hard" { stop() }else{ ~ }`,
+  `if mode == "hard" { return } ~`,
+  `if mode == "hard": ~`,
+  `if (mode == "hard") ~`,
+  `"hard" -> ~`,
+  `"hard"->~`,
+  `"hard" => ~`,
+  `case "easy", "hard" -> ~`,
+  `case "hard": ~`,
+  `when (mode) { "easy" -> stop(); "hard".lower() -> ~ }`,
+  `switch ($mode) { "easy" { stop } "hard" { ~ } }`,
+  `(case mode "hard" (do ~))`,
+  `$"Sprite".set_texture(~)`,
+  `$"Sprite".frames[0].child("Head").set_texture(1, wrap(~))`,
+  `"Sprite"?.let { ~ }`,
+  `"Sprite".show ~`,
+  `"{}!".format(~)`,
+  `"_".join([~]) + ".txt"`,
+]
+
+type SomeLead = Int where 0 <= it < leads.size
+type Leads = List<SomeLead> where 1 <= it.size <= 2
+
+fn after_leads(drawn: Leads, line: Str) -> Pattern {
+  var written = Text(line)
+  for lead in drawn { written = fill(leads[lead], written) }
+  Pattern(written)
+}
+
+test "a condition, a label or a method's string hides no file that the rest could load" (
+  drawn: Leads,
+  line: SomeLine,
+  code: Code,
+  way: u32,
+) {
+  var bits = way
+  name = code.run(edit bits)
+  path = if name.ends_with("/") { "{name}x" } else { name }
+  if name.replace("x", "") != "" {
+    expect after_leads(drawn, fill(lines[line], code.write())).matches(Subject(path))
+  }
+}
+
+test "nor does it hide a name that's built from a short string" {
+  (line, path) = each(
+    (`load("r" + n + ".wav")`, "r1.wav"),
+    (`load(n + "_b")`, "sky_b.png"),
+    (`join(["fx", n], "_")`, "fx_1.wav"),
+    (`join("r", n)`, "r/1.wav"),
+  )
+  expect after_leads([each(0..leads.size)], line).matches(Subject(path))
+}
+
+test "a short argument there doesn't mark every path that has its letters" {
+  lead = each(
+    `if mode == "hard" { ~ }`,
+    `if mode == "hard" { stop() } else { ~ }`,
+    `case "hard" -> ~`,
+    `$"Sprite".set_texture(~)`,
+    `"icons/{}.png".format(~)`,
+  )
+  short = each("r", "rb", "", "/", ".", "..")
+  call = each(
+    "open(~)",
+    "open(path, ~)",
+    "open(path, mode=~, size=1)",
+    "names[~]",
+    `fill({~: n})`,
+    `fill({n: ~})`,
+    "get(big ? ~ : n)",
+    "get(n if big else ~)",
+  )
+  expect not Pattern(fill(lead, fill(call, "\"{short}\""))).matches(Subject("art/harbor.png"))
+}
