@@ -199,3 +199,14 @@ test "a string that a method is called on doesn't hide a name, and a short argum
   )
   expect loads(written, "icons/item_axe.png") and not loads(written, "music/intro.ogg")
 }
+
+test "an arrow, a dot or a brace inside a name doesn't start another" {
+  written = each(
+    `"sfx/" . $this->name . ".wav"`,
+    `"sfx/".NAME.".wav"`,
+    `"sfx/" + {1: "a"}[n] + ".wav"`,
+    `"sfx/%(n)s.wav" % {"n": "intro"}`,
+    `"sfx/{}".format(n) + endings["wav"]`,
+  )
+  expect loads(written, "sfx/a.wav") and not loads(written, "music/intro.wav")
+}

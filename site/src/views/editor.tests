@@ -550,3 +550,18 @@ test "the Project screen says what a comment is, and how to list a file that loo
   change(tab, "Files", "boot.scene 1\n./# Main/old.png 40")
   expect queue(tab) == ["old.png 40 B"]
 }
+
+test "deleting a file that's loaded after a condition asks first" {
+  tab = open_saved(Sources {
+    files: "boot.scene 1\nui/hard.png 20\nsfx/alarm_1.wav 50\nmusic/theme.ogg 9",
+    references: "boot.scene -> ui/hard.png",
+    shipped: "boot.scene",
+    patterns: `if mode == "hard" { play("sfx/alarm_" + n) }`,
+  })
+
+  tab.click("Delete cluster")
+  expect tab.is_visible("Delete 1 doubtful file?")
+  tab.click("Delete anyway")
+  tab.click("Delete cluster")
+  expect removal_list(tab) == ["music/theme.ogg", "sfx/alarm_1.wav"]
+}
