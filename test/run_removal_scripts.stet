@@ -17,7 +17,7 @@ const level = "old/level.scene"
 const held: List<Text> = [
   "old/ring 1.prefab", "old/ring 2.prefab", "a b", "*.png", "rock[1].png", "rock?.png", "art/*",
   "-rf", "--", "it's.png", "$(rm a)", "`rm b`", "x; rm a", "x && rm b", "x > made", "$HOME", "~",
-  "#a", ":(top)a", ":!a", "x\"y.png", "Épée 語.png",
+  "#a", ":(top)a", ":!a", "x\"y.png", `12" vinyl.png`, "010 a.png", "Épée 語.png",
 ]
 
 // This is the command that README.md gives.
@@ -28,10 +28,12 @@ fn main() {
     check(format, is_level_missing: false)
     check(format, is_level_missing: true)
   }
+
+  check(:shell, is_level_missing: false, is_from_spreadsheet: true)
 }
 
 // Just the leftovers go, but if the level can't be removed, nothing that it uses is.
-fn check(format: Format, is_level_missing: Bool) {
+fn check(format: Format, is_level_missing: Bool, is_from_spreadsheet: Bool = false) {
   expected_left = if is_level_missing { in_game + held } else { copy in_game }
   io.with_temp_folder(folder => {
     game: Path = "{folder}/game"
@@ -41,7 +43,8 @@ fn check(format: Format, is_level_missing: Bool) {
 
     there = exec.Start { folder: game }
     _ = exec.output("git init --quiet", there, timeout: 20s)
-    files = exec.output(list_files, there, timeout: 20s)
+    found = exec.output(list_files, there, timeout: 20s)
+    files = if is_from_spreadsheet { as_spreadsheet(found) } else { found }
     io.save("{folder}/remove.sh", script_for(files, format))
     if is_level_missing { io.remove(inside(game, level)) }
 
@@ -67,6 +70,10 @@ fn check(format: Format, is_level_missing: Bool) {
       panic("a script damaged the project's history")
     }
   })
+}
+
+fn as_spreadsheet(found: Str) -> Text {
+  found.lines().map(line => line.replace(`"`, `""`).replace("\t./", `,"`) + `"`).join("\r\n")
 }
 
 fn inside(folder: Path, name: Str) -> Path { folder.inside(name) else panic("a bad name") }

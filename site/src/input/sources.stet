@@ -59,7 +59,9 @@ pub fn lines_of(part: Part, pasted: Str, comment_like_name: Str? = none) -> List
     == pasted.trim_prefix("\u{feff}")
       .lines()
       .map(whole => whole.trim())
-      .filter(text => text != "" and (comment_like_name is not none or not looks_like_comment(text)))
+      .filter(
+        text => text != "" and (comment_like_name is not none or not looks_like_comment(text))
+      )
 
   var lines = List<Line>()
   for line in all_lines_of(part, pasted) {

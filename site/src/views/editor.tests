@@ -544,7 +544,10 @@ test "a project of 48,602 files, most of them sidecars, has only its real cluste
 test "the Project screen says what a comment is, and how to list a file that looks like one" {
   tab = open_saved(two_leftovers)
   change(tab, "Files", "boot.scene 1\n# Main/old.png 40")
-  expect tab.has_text(css("main"), "A comment is a line that's just #, or starts with # and a space.")
+  expect tab.has_text(
+    css("main"),
+    "A comment is a line that's just #, or starts with # and a space.",
+  )
   expect tab.texts(css(".problems .danger"))
     == ["Error on line 2: This could be a file or a comment. Put ./ before it, or take it out."]
   change(tab, "Files", "boot.scene 1\n./# Main/old.png 40")
