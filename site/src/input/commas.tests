@@ -1,5 +1,6 @@
 // Lists that a spreadsheet might write, with commas between their fields and quotes round some.
 import ./outcomes { complaints, queued }
+import ./reading
 import ./sources { Sources }
 
 fn with_files(files: Str) -> Sources {
@@ -36,4 +37,88 @@ test "two quotes in a quoted name stand for one" {
   expect queued(Sources { ..pasted, references: "boot.scene,a.png" }) == [`12" vinyl.png 30`]
   used = Sources { ..pasted, references: "boot.scene,a.png,{vinyl}" }
   expect queued(used).is_empty() and complaints(used).is_empty()
+}
+
+const words: List<Text> = ["a.png", "2", "010", "512", "2.5", "b", "MB", "#", `12"`, `"a"`]
+const between_words: List<Text> = [" ", ",", ", ", "/"]
+
+type Word = Int where 0 <= it < words.size
+type Between = Int where 0 <= it < between_words.size
+type MoreWords = List<(Between, Word)> where it.size <= 2
+type Name { first: Word, rest: MoreWords }
+
+fn Name.text(self) -> Text {
+  words[@first] + @rest.map(((between, word)) => between_words[between] + words[word]).join("")
+}
+
+fn quote(field: Str) -> Text { "\"{field.replace(`"`, `""`)}\"" }
+
+table Amount | written: Str | bytes: Size {
+  small      | "7"          | 7
+  hundreds   | "512"        | 512
+  thousands  | "2048"       | 2048
+  grouped    | "2,048,010"  | 2_048_010
+  with_unit  | "300 kB"     | 300_000
+  both       | "2,400 kB"   | 2_400_000
+}
+
+// Says whether the line was read, and fails if it was read as anything but this file.
+fn is_read(
+  path: Str,
+  amount: Amount,
+  fields: List<Text>,
+  between: Str,
+  is_size_first: Bool,
+) -> Bool {
+  files = if is_size_first {
+    "1,boot.scene\n{fields.reversed().join(between)}"
+  } else {
+    "boot.scene,1\n{fields.join(between)}"
+  }
+
+  checked = reading.read(Sources { files, shipped: "boot.scene" })
+  if checked.has_errors() { return false }
+  expect checked.project.assets.map(asset => (asset.path, asset.bytes))
+    == [("boot.scene", 1), (path, amount.bytes)]
+  true
+}
+
+test "in a list that's parted by commas, a line is read as it was written, or is refused" (
+  name: Name,
+) {
+  (path, amount) = (name.text(), each(Amount.all))
+  field = if path.has('"') { quote(path) } else { path }
+  _ = is_read(path, amount, [field, amount.written], each(",", ", "), each(true, false))
+}
+
+test "quotes round the path, or a tab, make any such line readable" (name: Name) {
+  (path, amount) = (name.text(), each(Amount.all))
+  size = if amount.written.has(' ') or each(true, false) {
+    quote(amount.written)
+  } else {
+    amount.written
+  }
+
+  expect is_read(path, amount, [quote(path), size], ",", each(true, false))
+  if not path.has('"') {
+    expect is_read(path, amount, ["./{path}", amount.written], "\t", each(true, false))
+  }
+}
+
+test "a quoted name means the same file in every list" (name: Name) {
+  path = name.text()
+  quoted = quote(path)
+  (references, shipped) = each(
+    ("boot.scene,{quoted}\n{quoted},rock.png", ""),
+    ("boot.scene,boot.scene,{quoted},boot.scene\n{quoted},\"rock.png\"", ""),
+    ("boot.scene\t{quoted}\n{quoted}\trock.png", ""),
+    ("{quoted} -> rock.png", quoted),
+  )
+  pasted = Sources {
+    files: "boot.scene,1\nrock.png,2\n{quoted},30",
+    references,
+    shipped: "boot.scene\n{shipped}",
+  }
+
+  expect queued(pasted).is_empty() and complaints(pasted).is_empty()
 }
