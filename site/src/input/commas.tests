@@ -122,3 +122,26 @@ test "a quoted name means the same file in every list" (name: Name) {
 
   expect queued(pasted).is_empty() and complaints(pasted).is_empty()
 }
+
+test "one line that needs its comma is enough, wherever it is and whatever follows the comma" {
+  line = each("a.png,2", "a.png, 2", `"a.png","2"`)
+  expect complaints(with_files("big.png 2,048\nboot.scene 1\n{line}")) == ["error in files 1"]
+  expect complaints(with_files("big.png, 2,400 kB\nboot.scene 1\na.png 2")) == ["error in files 1"]
+}
+
+test "a line that could be read without its comma doesn't stop others from grouping digits" {
+  expect complaints(with_files("1 boot.scene\n2,048 a.png\n300 b,side.ogg")) == ["error in files 3"]
+  expect complaints(with_files("boot.scene 1\na.png 2,048\nb.png 1,5 MB")) == ["error in files 3"]
+}
+
+test "the error about a comma says how to mend the line" {
+  expect reading.read(sizes_first("2048,010 Intro/sky.png")).problems.map(it => it.message) == [
+    "A comma here could part the path from the size, or group the size's digits. Put quotes round each of them, or a tab between them.",
+  ]
+}
+
+test "two quotes stand for one in a cell that has several names, or a whole reference" {
+  references = each(`boot.scene,"a.png, 12"" vinyl.png"`, `"boot.scene -> a.png, 12"" vinyl.png"`)
+  pasted = Sources { ..with_files(`12" vinyl.png 30` + "\nboot.scene 1\na.png 2"), references }
+  expect queued(pasted).is_empty() and complaints(pasted).is_empty()
+}

@@ -2,9 +2,10 @@
 import settings
 import ../rules/paths
 import ../rules/project { Asset, have_usable_paths }
-import ./sources { Line, Problem, all_lines_of, lines_of, looks_like_comment, unquote }
+import ./sources { Line, Problem, all_lines_of, is_quoted, lines_of, looks_like_comment, unquote }
 
 const separators = ascii_set(" \t,")
+const unit_enders = ascii_set(" ,")
 const digits = ascii_set("0123456789")
 
 // Sizes up to a petabyte can be added up for any list that a browser could hold.
@@ -29,6 +30,13 @@ pub fn read(pasted: Str, edit problems: List<Problem>) -> List<Asset> {
   // wc -c writes bare numbers, so among those "300 b side.ogg" could be a file called "b side.ogg".
   needs_tabs = are_sizes_first and lines.any(line => starts_with_bare_size(line.text))
 
+  // If commas part the paths from the sizes, "2048,010 Intro/a.png" could be in a folder "010
+  // Intro".
+  is_parted_by_commas = lines.any(line => {
+    needs_comma(line.text, are_sizes_first)
+      and not (needs_tabs and starts_with_spaced_unit(line.text))
+  })
+
   // Tools such as du list each folder among its files.
   folders = paths.folders_of(entries.filter_map(entry => entry?.path))
   var assets = List<Asset>(), listed = Set<Text>(), total = 0
@@ -40,6 +48,11 @@ pub fn read(pasted: Str, edit problems: List<Problem>) -> List<Asset> {
         line.error("The second word could be a unit or part of the name. Put a tab after the size.")
       )
       none => problems.push(line.error("Write a path and a size, as in “art/rock.png 2.4 MB”."))
+      _ if is_parted_by_commas and has_unclear_comma(line.text, are_sizes_first) => problems.push(
+        line.error(
+          "A comma here could part the path from the size, or group the size's digits. Put quotes round each of them, or a tab between them."
+        )
+      )
       some(asset) if are_sizes_first and asset.path == "total" and is_total(line.text) =>
         problems.push(
           line.warning("This looks like a total, so it's left out. If it's a file, write ./total.")
@@ -96,7 +109,7 @@ fn split_size_last(text: Str) -> Fields? {
   // The earliest split gives the longest size, so "2.4 MB" and "1,024" are read whole.
   for at in 0..text.size {
     if separators.has(text[at]) and read_size(text[at + 1..]) is some(bytes) {
-      return Fields { size: text[at + 1..], path: text[..at], bytes }
+      return Fields { size: text[at + 1..], path: text[..at], separator: text[at], bytes }
     }
   }
 
@@ -115,18 +128,37 @@ fn read_size_first(text: Str) -> Asset? {
   asset_of(fields.path, fields.bytes)
 }
 
-// A line's size and path as they're written, and what that size comes to.
-type Fields { size: Str, path: Str, bytes: Size }
+// A line's size and path as they're written, what parts them, and what that size comes to.
+type Fields { size: Str, path: Str, separator: u8, bytes: Size }
 
 fn split_size_first(text: Str) -> Fields? {
   // A tab ends the size, so a file called "b side.ogg" doesn't lose its first word to it.
   for at in reverse 0..min((text.find('\t') else text.size) + 1, text.size) {
     if separators.has(text[at]) and read_size(text[..at]) is some(bytes) {
-      return Fields { size: text[..at], path: text[at + 1..], bytes }
+      return Fields { size: text[..at], path: text[at + 1..], separator: text[at], bytes }
     }
   }
 
   none
+}
+
+fn split(text: Str, is_size_first: Bool) -> Fields? {
+  if is_size_first { split_size_first(text) } else { split_size_last(text) }
+}
+
+// The line can only be read with a comma between its path and its size.
+fn needs_comma(text: Str, is_size_first: Bool) -> Bool {
+  text.has(',')
+    and split(text, is_size_first) is some(fields)
+    and fields.separator == ','
+    and (is_size_first or not is_decimal_comma(text, fields.path.size))
+}
+
+// The line could also be split at a comma in its size, since no tab or quotes rule that out.
+fn has_unclear_comma(text: Str, is_size_first: Bool) -> Bool {
+  fields = split(text, is_size_first) else return false
+  is_path_quoted = fields.separator == ',' and is_quoted(fields.path)
+  fields.size.has(',') and not (text.has('\t') or is_quoted(fields.size) or is_path_quoted)
 }
 
 fn is_total(text: Str) -> Bool {
@@ -139,7 +171,7 @@ fn starts_with_bare_size(text: Str) -> Bool {
 
 fn starts_with_spaced_unit(text: Str) -> Bool {
   (number, some(rest)) = text.cut('\t').0.cut(' ') else return false
-  (unit, some(_)) = rest.trim_start().cut(' ') else return false
+  [unit, _, ..] = rest.trim_start().split_in(unit_enders) else return false
   is_number(number) and read_size("0 {unit}") is not none
 }
 
@@ -156,7 +188,7 @@ fn read_size(field: Str) -> Size? {
   Size.of(try settings.SizeBase.decimal.parse_size(groups.join("").upper_ascii()))
 }
 
-fn written_path(field: Str) -> Str { unquote(field.trim_chars(separators)) }
+fn written_path(field: Str) -> Text { unquote(field.trim_chars(separators)) }
 
 fn asset_of(field: Str, bytes: Size) -> Asset? {
   claim is_one_line(result)

@@ -16,7 +16,8 @@ test "a size can come first or last, in bytes or with a unit" {
     "art/old rock.png 2400000",
     "art/old rock.png\t2.4 MB",
     "art/old rock.png,2400000",
-    "art/old rock.png, 2,400 kB",
+    "art/old rock.png 2,400 kB",
+    `"art/old rock.png", 2,400 kB`,
     `"art\old rock.png","2400000"`,
     "2400000\t./art/old rock.png",
     "2.4 mb art/old rock.png",

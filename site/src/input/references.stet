@@ -2,7 +2,7 @@
 import ../rules/links { Reference }
 import ../rules/paths
 import ./catalog { Catalog, covers, covers_from }
-import ./sources { Line, Problem, has_error, unquote }
+import ./sources { Line, Problem, after_quoted, has_error, is_quoted, unquote }
 
 const list_separators = ascii_set(",\t")
 
@@ -139,22 +139,26 @@ fn Found.add(edit self, users: [Size], targets: [Size]) {
 }
 
 // Gives the user, what follows it, and the text that names what it uses.
-pub fn split(written: Str) -> (Str, Separator, Str)? {
+pub fn split(written: Str) -> (Text, Separator, Text)? {
   claim if written == written.trim()
       and not written.has('"')
       and written.cut_text("->") is (user, some(named)) {
-    result is none or result == some((user.trim(), Separator.arrow, named.trim()))
+    result is none or result == some((Text(user.trim()), Separator.arrow, Text(named.trim())))
   }
 
   line = unquote(written)
 
   // A separator that's inside the first name's quotes is part of that name.
-  rest = line.strip_prefix("\"")?.cut('"').1 else line
+  rest = after_quoted(line) else line[..]
   mark = try ["->", "→", "\t", ","].first_where(it => rest.contains(it))
   (_, some(used)) = rest.cut_text(mark) else return none
   source = line[..line.size - used.size - mark.size]
   if source.is_blank() or used.contains("->") or used.contains("→") { return none }
-  (unquote(source), separator_of(mark), unquote(used))
+
+  // One pair of quotes may be round all the names. A single name mustn't lose a pair of its own
+  // too.
+  names = unquote(used)
+  (unquote(source), separator_of(mark), if is_quoted(names) { used } else { names })
 }
 
 table separator_of(mark: Str) -> Separator {

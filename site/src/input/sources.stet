@@ -91,11 +91,21 @@ pub fn all_lines_of(part: Part, pasted: Str) -> List<Line> {
   lines
 }
 
-// A spreadsheet may put quotes round a path.
-pub fn unquote(field: Str) -> Str {
+// A spreadsheet may put quotes round a path, and then it writes two for each that's inside.
+pub fn unquote(field: Str) -> Text {
   trimmed = field.trim()
-  inside = trimmed.strip_prefix("\"")?.strip_suffix("\"") else return trimmed
-  if inside.has('"') { trimmed } else { inside }
+  if is_quoted(trimmed) { trimmed[1..trimmed.size - 1].replace(`""`, `"`) } else { trimmed }
+}
+
+pub fn is_quoted(field: Str) -> Bool { after_quoted(field.trim()) == "" }
+
+// If the text starts with a quote, this returns what follows the one that closes it.
+pub fn after_quoted(text: Str) -> Str? {
+  var rest = try text.strip_prefix(`"`)
+  loop {
+    after = try rest.cut('"').1
+    rest = after.strip_prefix(`"`) else return after
+  }
 }
 
 expect lines_of(:files, "\u{feff}# note\r\n\r\n #a.png \r\n").map(it => (it.number, it.text))
