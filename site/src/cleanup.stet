@@ -4,7 +4,7 @@ import extra/undo
 import ./input/endings
 import ./input/folders
 import ./input/reading
-import ./input/sources { Sources }
+import ./input/sources { Sources, unquote }
 import ./rules/decisions { Decisions, Moves }
 import ./rules/doubts as doubting
 import ./rules/paths
@@ -30,7 +30,7 @@ var history = undo.History<Snapshot>.new(max_steps: undo_steps)
 pub live is_loading = @saved_sources.is_loading or @saved_decisions.is_loading
 pub live is_sample = not @saved_sources.all.has(record)
 pub live sources = @saved_sources.all.get(record) else sample.lanternfall
-live recorded = @saved_decisions.all.get(record) else Decisions {}
+live recorded = as_read_now(@saved_decisions.all.get(record) else Decisions {}, @project)
 pub live are_decisions_unreadable = @saved_decisions.unreadable.has(record)
 
 live parsed = reading.read(@sources)
@@ -190,6 +190,20 @@ fn snapshot() -> Snapshot { Snapshot { decisions: @decisions, place: @place } }
 fn return_to(wanted: Snapshot) {
   @saved_decisions.set(record, wanted.decisions)
   @chosen_place = wanted.place
+}
+
+// An earlier version of the page took "12"" vinyl.png" for a path, with all its quotes.
+fn as_read_now(saved: Decisions, project: Project) -> Decisions {
+  Decisions { kept: unquoted(saved.kept, project), deleted: unquoted(saved.deleted, project) }
+}
+
+fn unquoted(saved: Set<Text>, project: Project) -> Set<Text> {
+  if not saved.keys().any(path => path.contains(`""`)) { return saved }
+  listed = Set.of(project.assets.map(asset => asset.path))
+  Set.of(saved.keys().map(path => {
+    meant = paths.tidy(unquote(path))
+    if listed.has(meant) and not listed.has(path) { meant } else { path }
+  }))
 }
 
 fn paths_of(files: [Size], project: Project) -> Set<Text> {

@@ -568,3 +568,12 @@ test "deleting a file that's loaded after a condition asks first" {
   tab.click("Delete cluster")
   expect removal_list(tab) == ["music/theme.ogg", "sfx/alarm_1.wav"]
 }
+
+test "decisions that were saved under a name's doubled quotes still hold" {
+  (vinyl, single, odd) = (`"./12"" vinyl.png"`, `"7"" single.png"`, `"a""b"`)
+  files = "boot.scene,1\n{vinyl},30\n{single},200\n./{odd},4\n{odd},5"
+  tab = open_saved(Sources { files, shipped: "boot.scene" }, deleted: [single], kept: [vinyl, odd])
+  expect queue(tab) == [`a"b 5 B`] and removal_list(tab) == [`7" single.png`]
+  change(tab, "Loading patterns", "a*")
+  expect queue(tab) == [`a"b 5 B`] and removal_list(tab) == [`7" single.png`]
+}
