@@ -67,6 +67,11 @@ pub live can_redo = @history.can_redo()
 pub fn use_sources(pasted: Sources) -> Moves {
   proved require not reading.read(pasted).has_errors()
 
+  // Saved lists that can't be read are no reason to start from fewer decisions.
+  claim before Decisions.carry_over(start, _) {
+    if old @saved_sources.unreadable.has(record) { start == old @recorded }
+  }
+
   if pasted == @sources { return Moves {} }
 
   // A build decides nothing, so it mustn't hide that this project's decisions were lost.

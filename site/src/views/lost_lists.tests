@@ -2,6 +2,7 @@
 import json
 import test_tabs { BrowserTab, css, open_tab }
 import ../input/sources { Sources }
+import ../navigation
 import ../screen { change, open_saved, queue, steps }
 
 with test_tabs
@@ -66,4 +67,29 @@ test "a project whose lists can't be read can be forgotten, and a first visit ha
     expect queue(tab).size == 8 and not tab.is_visible(notice)
     tab.reload()
   }
+}
+
+test "however the lists are damaged, and whenever, nothing but forgetting them erases a decision" {
+  set_time_limit(300s)
+  tab = open_saved(lists, deleted: ["old.png"], kept: ["keep.png"])
+  tab.store_file(
+    "sources/current",
+    each(
+      concat([""]),
+      concat(["null"]),
+      concat([`{"files":7}`]),
+      concat([`{"files":"`, [u8(0xff)], `"}`]),
+      concat([json.encode(lists), "}"]),
+    ),
+  )
+  if each(true, false) { tab.reload() } else { test_tabs.wait(1s) }
+
+  for screen in navigation.Screen.all {
+    tab.click(screen.title)
+    for key in ["k", "s", "d", "control+z"] { tab.press(key) }
+  }
+
+  build(tab, "no size")
+  build(tab, lists.files)
+  expect queue(tab) == ["c.png 9 B"] and steps(tab) == ["1 old.png"]
 }
