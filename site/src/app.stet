@@ -11,7 +11,7 @@ import ./views/editor { Editor }
 import ./views/files { AllFiles }
 import ./views/help { Help }
 import ./views/inspector { Inspector }
-import ./views/notices { LostDecisions, Notices }
+import ./views/notices { LostData, Notices }
 import ./views/queue { Queue }
 import ./views/removals { Removals }
 import ./views/space { Space }
@@ -58,7 +58,7 @@ view Page() {
 }
 
 view CurrentScreen() {
-  <LostDecisions/>
+  <LostData/>
   if navigation.screen != :project {
     <Notices/>
     <Space/>

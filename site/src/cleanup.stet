@@ -28,8 +28,16 @@ var chosen_place: Size = 0
 var history = undo.History<Snapshot>.new(max_steps: undo_steps)
 
 pub live is_loading = @saved_sources.is_loading or @saved_decisions.is_loading
-pub live is_sample = not @saved_sources.all.has(record)
-pub live sources = @saved_sources.all.get(record) else sample.lanternfall
+pub live is_sample = not @saved_sources.all.has(record) and not @are_lists_unreadable
+
+// Lists that can't be read count as empty ones, which give no queue.
+pub live sources = if @is_sample { sample.lanternfall } else { @saved_sources.all.get(record) else Sources {} }
+
+// The lists may be damaged, or the browser may have given the page its decisions but not its lists.
+pub live are_lists_unreadable = @saved_sources.unreadable.has(record)
+  or (@saved_sources.is_unavailable and not @saved_sources.all.has(record)
+    and not @saved_decisions.is_unavailable and @saved_decisions.all.has(record))
+
 live recorded = as_read_now(@saved_decisions.all.get(record) else Decisions {}, @project)
 pub live are_decisions_unreadable = @saved_decisions.unreadable.has(record)
 
@@ -52,7 +60,7 @@ pub live decisions = Decisions {
 // deletions to leave out.
 pub live carried = if @is_sample {
   Decisions {}
-} else if @has_errors {
+} else if @are_lists_unreadable or @has_errors {
   @recorded
 } else {
   @decisions

@@ -18,8 +18,10 @@ var original = Sources {}
 var refusal: List<Problem>? = none
 
 pub live is_changed = @draft != @original
-pub live is_refused = @refusal is not none or cleanup.has_errors
-pub live problems = @refusal else cleanup.problems
+
+// Saved lists that can't be read have a notice of their own, and no line to mend.
+pub live problems = @refusal else if cleanup.are_lists_unreadable { [] } else { cleanup.problems }
+pub live is_refused = @problems.any(problem => problem.severity == :error)
 
 // A list that hasn't been edited here follows another tab's changes, so a build won't undo them.
 task follow_the_project {

@@ -93,3 +93,20 @@ test "however the lists are damaged, and whenever, nothing but forgetting them e
   build(tab, lists.files)
   expect queue(tab) == ["c.png 9 B"] and steps(tab) == ["1 old.png"]
 }
+
+test "if the decisions can't be read either, that's still said after a build" {
+  tab = with_lists_cut_short()
+  tab.store_file("decisions/current", "null".bytes)
+  tab.reload()
+  expect tab.count(css("main [role=alert]")) == 2
+  build(tab, lists.files)
+  expect tab.texts(css("main [role=alert]"))
+    == ["Your saved decisions couldn't be read, so files that you kept may be in the queue again."]
+}
+
+test "a build in one tab ends the notice in another" {
+  first = with_lists_cut_short()
+  build(open_tab("/"), lists.files)
+  expect test_tabs.becomes_true(5s, () => queue(first) == ["c.png 9 B"])
+  expect not first.is_visible(notice)
+}

@@ -3,7 +3,13 @@ import ../cleanup
 import ../editing
 import ../navigation
 
-pub view LostDecisions() {
+pub view LostData() {
+  if cleanup.are_lists_unreadable {
+    <p class="alert warning" role="alert">
+      "Your saved lists couldn't be read. Paste them in again, and your decisions will carry over."
+    </p>
+  }
+
   if cleanup.are_decisions_unreadable {
     <p class="alert warning" role="alert">
       "Your saved decisions couldn't be read, so files that you kept may be in the queue again."
