@@ -224,3 +224,19 @@ test "a box on the map has its file's sidecars, and their size" {
   more = Sources { ..imports, files: "{imports.files}\nA.PNG.meta 1" }
   expect open_saved(more).texts(css(".sidecars")) == ["+ 3 sidecars"]
 }
+
+test "a build that takes a file off a list that grows doesn't call it shorter" {
+  tab = open_saved(Sources { ..rocks, endings: "" })
+  for name in ["old.scene", "sea.png.meta"] {
+    open_cluster(tab, name)
+    tab.click("Delete cluster")
+  }
+
+  expect totals(tab).ends_with("604 B 3 files")
+  change(tab, "Sidecar endings", ".meta")
+  expect totals(tab).ends_with("624 B 4 files") and tab.is_visible(joined_notice("2 files"))
+  expect not tab.has_text(css("body"), "shorter")
+  expect tab.is_visible(
+    "The new lists need 1 file that you'd deleted, so it came off the removal list."
+  )
+}
