@@ -240,3 +240,31 @@ test "a build that takes a file off a list that grows doesn't call it shorter" {
     "The new lists need 1 file that you'd deleted, so it came off the removal list."
   )
 }
+
+fn removed_paths(tab: BrowserTab) -> List<Text> { steps(tab).map(step => step.cut(' ').1 else "") }
+
+test "a build says just how many files joined the removal list and how many came off" {
+  set_time_limit(300s)
+  joining: List<Text> = each([], ["old.scene"], ["old.scene", "rock.png"])
+  leaving: List<Text> = each([], ["sea.png.meta"], ["sea.png.meta", "boot.scene.meta"])
+  tab = open_saved(Sources { ..rocks, endings: "" }, deleted: joining + leaving)
+  before = removed_paths(tab)
+  change(tab, "Sidecar endings", ".meta")
+  said = tab.texts(css("[data-kind]")).map(toast => Text(toast.trim_suffix(" ×")))
+  after = removed_paths(tab)
+
+  var expected = List<Text>()
+  (joined, came_off) =
+    (after.count(it => not before.has(it)), before.count(it => not after.has(it)))
+  if joined > 0 {
+    expected.push(joined_notice(joined.with_noun("file", "files")))
+  }
+
+  if came_off > 0 {
+    expected.push(
+      "The new lists need {came_off.with_noun("file", "files")} that you'd deleted, so {if came_off == 1 { "it" } else { "they" }} came off the removal list."
+    )
+  }
+
+  expect (joined, came_off) == (joining.size, leaving.size) and said == expected
+}
