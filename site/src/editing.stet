@@ -94,8 +94,9 @@ pub action build_queue() {
   }
 
   if moves.rescued > 0 {
+    they = if moves.rescued == 1 { "it" } else { "they" }
     toasts.show(
-      "The new lists need {words.files(moves.rescued)} that you'd deleted, so the removal list is shorter.",
+      "The new lists need {words.files(moves.rescued)} that you'd deleted, so {they} came off the removal list.",
       kind: :warning,
       duration: 0s,
     )

@@ -74,7 +74,7 @@ test "a new reference takes a file off the removal list" {
   tab.click("Delete cluster")
   change(tab, "References", "old.scene -> old.png\nmain.scene -> old.png, lost.png")
   expect tab.is_visible(
-    "The new lists need 1 file that you'd deleted, so the removal list is shorter."
+    "The new lists need 1 file that you'd deleted, so it came off the removal list."
   )
   tab.click("Removal list")
   expect tab.texts(css("td .file-link")) == ["old.scene"]
@@ -160,7 +160,7 @@ test "newer lists don't bring back a deletion that was refused as the project op
   tab = with_shipped_level_deleted()
   change(tab, list, text)
   expect queue(tab).join(", ") == back_in_queue
-  expect not tab.has_text(css("body"), "so the removal list is shorter")
+  expect not tab.has_text(css("body"), "came off the removal list")
   tab.click("Removal list")
   expect tab.texts(css("td .file-link")) == ["art/old.png"]
 }

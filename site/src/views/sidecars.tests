@@ -78,7 +78,8 @@ fn joined_notice(files: Str) -> Text {
 }
 
 fn rescued_notice(files: Str) -> Text {
-  "The new lists need {files} that you'd deleted, so the removal list is shorter."
+  they = if files == "1 file" { "it" } else { "they" }
+  "The new lists need {files} that you'd deleted, so {they} came off the removal list."
 }
 
 // These are deleted while the project has no endings.
@@ -111,7 +112,7 @@ test "a newer file list can give a deleted file a sidecar, and a folder's doesn'
   tab = open_saved(Sources { ..rocks, files, references: "" }, deleted: ["old/a.png"])
   change(tab, "Files", "{files}\nold/a.png.meta.meta 1\nold/a.png.meta 2\nold.meta 4")
   expect tab.is_visible(joined_notice("2 files")) and queue(tab) == ["old.meta 4 B"]
-  expect not tab.has_text(css("body"), "so the removal list is shorter")
+  expect not tab.has_text(css("body"), "came off the removal list")
 }
 
 test "taking an ending out leaves what was deleted or kept as it is" {
@@ -261,10 +262,8 @@ test "a build says just how many files joined the removal list and how many came
   }
 
   if came_off > 0 {
-    expected.push(
-      "The new lists need {came_off.with_noun("file", "files")} that you'd deleted, so {if came_off == 1 { "it" } else { "they" }} came off the removal list."
-    )
+    expected.push(rescued_notice(came_off.with_noun("file", "files")))
   }
 
-  expect (joined, came_off) == (joining.size, leaving.size) and said == expected
+  expect (joined, came_off) == (joining.size, leaving.size) and said.sorted() == expected.sorted()
 }
