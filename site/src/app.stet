@@ -18,13 +18,15 @@ import ./views/space { Space }
 
 // No button or key deletes a doubtful file without a yes, including any that's added later.
 claim before cleanup.delete(files) {
-  dialog.confirm returned true or every file in files { not cleanup.is_doubtful(file) }
+  dialog.confirm returned true or every file in files {
+    if cleanup.is_doubtful(file) returns is_marked { not is_marked }
+  }
 }
 
 // No build forgets the deletion of a file that's no longer listed without a yes.
 claim before cleanup.use_sources(pasted) {
   dialog.confirm returned true
-    or cleanup.carried.unlisted_deletions(reading.read(pasted).project).is_empty()
+    or if cleanup.unlisted_deletions(reading.read(pasted).project) returns lost { lost.is_empty() }
 }
 
 view Page() {

@@ -2,9 +2,10 @@
 import storage
 import extra/undo
 import ./input/endings
+import ./input/file_list
 import ./input/folders
 import ./input/reading
-import ./input/sources { Sources, unquote }
+import ./input/sources { Sources }
 import ./rules/decisions { Decisions, Moves }
 import ./rules/doubts as doubting
 import ./rules/paths
@@ -19,26 +20,53 @@ const undo_steps = 200
 // Undo also goes back to the cluster that was open.
 type Snapshot { decisions: Decisions, place: Size }
 
+type Origin = saved | unreadable | sample
+
+// A browser that has lost the file with the lists refuses to read them, and that stands even once
+// they're forgotten. One that refuses the decisions too may just allow the page no storage.
+table origin_of(
+  is_damaged: Bool,
+  is_read: Bool,
+  is_refused: Bool,
+  is_all_refused: Bool,
+  is_forgotten: Bool,
+) -> Origin {
+  true | _    | _    | _     | _     => :unreadable
+  _    | true | _    | _     | _     => :saved
+  _    | _    | true | false | false => :unreadable
+  _    | _    | _    | _     | _     => :sample
+}
+
 // A real project's lists are too large for a slot, so each of these is a collection of one record.
 const record = "current"
 live saved_sources = storage.records<Sources>("sources", on.outside_change: @history.clear())
 live saved_decisions = storage.records<Decisions>("decisions", on.outside_change: @history.clear())
 
+var has_forgotten = false
 var chosen_place: Size = 0
 var history = undo.History<Snapshot>.new(max_steps: undo_steps)
 
 pub live is_loading = @saved_sources.is_loading or @saved_decisions.is_loading
-pub live is_sample = not @saved_sources.all.has(record) and not @are_lists_unreadable
+
+live origin = origin_of(
+  @saved_sources.unreadable.has(record),
+  @saved_sources.all.has(record),
+  @saved_sources.is_unavailable,
+  @saved_decisions.is_unavailable,
+  @has_forgotten,
+)
+
+pub live is_sample = @origin == :sample
+pub live are_lists_unreadable = @origin == :unreadable
 
 // Lists that can't be read count as empty ones, which give no queue.
-pub live sources = if @is_sample { sample.lanternfall } else { @saved_sources.all.get(record) else Sources {} }
+pub live sources = if @are_lists_unreadable {
+  Sources {}
+} else {
+  @saved_sources.all.get(record) else sample.lanternfall
+}
 
-// The lists may be damaged, or the browser may have given the page its decisions but not its lists.
-pub live are_lists_unreadable = @saved_sources.unreadable.has(record)
-  or (@saved_sources.is_unavailable and not @saved_sources.all.has(record)
-    and not @saved_decisions.is_unavailable and @saved_decisions.all.has(record))
-
-live recorded = as_read_now(@saved_decisions.all.get(record) else Decisions {}, @project)
+live recorded = @saved_decisions.all.get(record) else Decisions {}
 pub live are_decisions_unreadable = @saved_decisions.unreadable.has(record)
 
 live parsed = reading.read(@sources)
@@ -71,6 +99,21 @@ pub live open_cluster = @review.queue.get(@place)
 pub live can_undo = @history.can_undo()
 pub live can_redo = @history.can_redo()
 
+// Saved lists are read afresh, which may give a decided file another path than it was saved under.
+task update_older_paths {
+  run while not @is_loading
+
+  updated = file_list.as_read_now(@recorded, @project)
+  if updated != @recorded { @saved_decisions.set(record, updated) }
+}
+
+// The deletions that a build of this project would forget.
+pub fn unlisted_deletions(newer: Project) -> List<Text> {
+  claim every path in @carried.deleted { result.has(path) != newer.lists(path) }
+
+  @carried.unlisted_deletions(newer)
+}
+
 // Decisions carry over.
 pub fn use_sources(pasted: Sources) -> Moves {
   proved require not reading.read(pasted).has_errors()
@@ -95,6 +138,7 @@ pub fn use_sources(pasted: Sources) -> Moves {
 pub fn return_to_sample() {
   @saved_sources.remove(record)
   @saved_decisions.remove(record)
+  @has_forgotten = true
   @history.clear()
   @chosen_place = 0
 }
@@ -153,14 +197,22 @@ pub fn keep(file: Size) {
 pub fn delete(files: [Size]) {
   claim before decide(next) { are_meant(next.deleted, @project, @review.removals, files) }
 
-  var next = copy @decisions
-  for file in files {
-    invariant are_meant(next.deleted, @project, @review.removals, files)
+  decide(with_deleted(@decisions, @project, @review.removals, files))
+}
 
-    next.deleted.add(@project.path(file))
+fn with_deleted(
+  earlier: Decisions,
+  project: Project,
+  removals: [Size],
+  files: [Size],
+) -> Decisions {
+  claim if are_meant(earlier.deleted, project, removals, []) {
+    are_meant(result.deleted, project, removals, files)
   }
 
-  decide(next)
+  var next = copy earlier
+  for file in files { next.deleted.add(project.path(file)) }
+  next
 }
 
 // What the file refers to comes off the removal list with it.
@@ -203,20 +255,6 @@ fn snapshot() -> Snapshot { Snapshot { decisions: @decisions, place: @place } }
 fn return_to(wanted: Snapshot) {
   @saved_decisions.set(record, wanted.decisions)
   @chosen_place = wanted.place
-}
-
-// An earlier version of the page took "12"" vinyl.png" for a path, with all its quotes.
-fn as_read_now(saved: Decisions, project: Project) -> Decisions {
-  Decisions { kept: unquoted(saved.kept, project), deleted: unquoted(saved.deleted, project) }
-}
-
-fn unquoted(saved: Set<Text>, project: Project) -> Set<Text> {
-  if not saved.keys().any(path => path.contains(`""`)) { return saved }
-  listed = Set.of(project.assets.map(asset => asset.path))
-  Set.of(saved.keys().map(path => {
-    meant = paths.tidy(unquote(path))
-    if listed.has(meant) and not listed.has(path) { meant } else { path }
-  }))
 }
 
 fn paths_of(files: [Size], project: Project) -> Set<Text> {

@@ -73,12 +73,12 @@ pub action build_queue() {
   }
 
   @refusal = none
-  unlisted = cleanup.carried.unlisted_deletions(checked.project)
+  unlisted = cleanup.unlisted_deletions(checked.project)
   if not unlisted.is_empty() {
     // Another tab could change the lists or delete more while the question is open.
     asked_about = copy @draft
     if not await confirm_forgetting(unlisted.size) { return }
-    if @draft != asked_about or cleanup.carried.unlisted_deletions(checked.project) != unlisted {
+    if @draft != asked_about or cleanup.unlisted_deletions(checked.project) != unlisted {
       toasts.show("The project changed while you were being asked. Build it again.", kind: :warning)
       return
     }

@@ -3,7 +3,7 @@ import unicode
 import ../rules/paths
 import ../rules/project { Asset }
 import ../rules/wildcards { Wildcard, fits }
-import ./sources { Line, Part, lines_of, looks_like_comment }
+import ./sources { looks_like_comment }
 
 const word_breaks = ascii_set(" \t\"/\\")
 const wildcard_marks = ascii_set("*?")
@@ -71,11 +71,6 @@ pub fn Catalog.new(assets: [Asset]) -> Catalog {
 
 // It's trimmed, as it would be on a line of its own.
 pub fn top_name(path: Str) -> Str { path.trim_prefix("/").cut('/').0.trim() }
-
-// The lines of a list in which each may start with a listed name.
-pub fn Catalog.lines_of(self, part: Part, pasted: Str) -> List<Line> {
-  lines_of(part, pasted, comment_like_name: @comment_like_name)
-}
 
 fn count_commas(keys: [Text]) -> Map<Text, Size> {
   var counts = Map<Text, Size>()

@@ -7,7 +7,7 @@ import ./catalog { Catalog, covers, top_name }
 import ./endings
 import ./file_list
 import ./references { Found }
-import ./sources { Line, Part, Problem, Sources, has_error, looks_like_comment, unquote }
+import ./sources { Line, Part, Problem, Sources, has_error, lines_of, looks_like_comment, unquote }
 
 pub data Reading { project: Project, catalog: Catalog, problems: List<Problem> }
 
@@ -32,17 +32,18 @@ spec fn loses_no_reference(lines: [Line], keys: [Text], project: Project) -> Boo
 
 pub fn read(pasted: Sources) -> Reading {
   // The lines below leave out comments, unless a listed name at the top looks like one.
-  claim (result.catalog.comment_like_name is not none)
+  spec name = result.catalog.comment_like_name
+  claim (name is not none)
     == any asset in result.project.assets { looks_like_comment(top_name(asset.path)) }
 
   // No shipped file is lost, and a slip that would leave the game unprotected is an error.
-  claim every line in result.catalog.lines_of(:shipped, pasted.shipped) {
+  claim every line in lines_of(:shipped, pasted.shipped, name) {
     every asset in result.project.assets {
       if covers(paths.key(unquote(line.text)), paths.key(asset.path)) { asset.is_shipped }
     }
   }
 
-  claim every line in result.catalog.lines_of(:shipped, pasted.shipped) {
+  claim every line in lines_of(:shipped, pasted.shipped, name) {
     result.has_errors() or any asset in result.project.assets {
       covers(paths.key(unquote(line.text)), paths.key(asset.path))
     }
@@ -53,23 +54,19 @@ pub fn read(pasted: Sources) -> Reading {
   spec keys = result.project.assets.map(asset => paths.key(asset.path))
   claim result.catalog.keys == keys
   claim result.has_errors()
-    or loses_no_reference(
-      result.catalog.lines_of(:references, pasted.references),
-      keys,
-      result.project,
-    )
+    or loses_no_reference(lines_of(:references, pasted.references, name), keys, result.project)
 
   // A line that looks like the rest of the one above is never taken for a new reference.
   claim result.has_errors()
-    or references.are_laid_out_alike(result.catalog.lines_of(:references, pasted.references))
+    or references.are_laid_out_alike(lines_of(:references, pasted.references, name))
 
   // Each sidecar belongs to just the files and folders that its path says, and no ending is lost.
   claim endings.are_found_by(endings.listed_in(pasted.endings), keys, result.project.sidecars)
   claim result.has_errors() or endings.are_all_readable(pasted.endings)
 
   // No pattern is lost.
-  claim result.project.patterns.size == result.catalog.lines_of(:patterns, pasted.patterns).size
-  claim every at, line in result.catalog.lines_of(:patterns, pasted.patterns) {
+  claim result.project.patterns.size == lines_of(:patterns, pasted.patterns, name).size
+  claim every at, line in lines_of(:patterns, pasted.patterns, name) {
     if read_pattern(line.text) returns pattern { result.project.patterns[at] == pattern }
   }
 
@@ -78,7 +75,7 @@ pub fn read(pasted: Sources) -> Reading {
   if assets.is_empty() { problems.push(missing(:files, "List at least one file.")) }
 
   catalog = Catalog(assets)
-  reference_lines = catalog.lines_of(:references, pasted.references)
+  reference_lines = lines_of(:references, pasted.references, catalog.comment_like_name)
   found = references.read(reference_lines, catalog, edit problems)
   if pasted.references.is_blank() and not assets.is_empty() {
     message = "With no references, every file that isn't named as shipped looks unused."
@@ -86,16 +83,21 @@ pub fn read(pasted: Sources) -> Reading {
   }
 
   sidecars = endings.read(pasted.endings, catalog, edit problems)
-  shipped = read_shipped(catalog.lines_of(:shipped, pasted.shipped), catalog, edit problems)
+  shipped_lines = lines_of(:shipped, pasted.shipped, catalog.comment_like_name)
+  shipped = read_shipped(shipped_lines, catalog, edit problems)
   mark_shipped(edit assets, shipped)
   mark_shipped(edit assets, found.from_outside)
   prove has_error(problems) or assets[shipped[0]].is_shipped
 
   links = Links(assets.size, found.between.keys())
-  pattern_lines = catalog.lines_of(:patterns, pasted.patterns)
+  pattern_lines = lines_of(:patterns, pasted.patterns, catalog.comment_like_name)
   project = Project(assets, links, sidecars, pattern_lines.map(line => read_pattern(line.text)))
   prove has_error(problems) or loses_no_reference(reference_lines, catalog.keys, project) by {
     if not has_error(problems) { found_is_kept(reference_lines, catalog.keys, found, project) }
+  }
+
+  prove has_error(problems) or every line in shipped_lines {
+    any asset in project.assets { covers(paths.key(unquote(line.text)), paths.key(asset.path)) }
   }
 
   problems.append(idle_patterns(pattern_lines, project))
@@ -109,12 +111,7 @@ proof fn found_is_kept(lines: [Line], keys: [Text], found: Found, project: Proje
     reference.from < keys.size and project.links.targets[reference.from].has(reference.to)
   }
 
-  require every line in lines {
-    if references.split(line.text) is some((source, _, used)) {
-      found.has_uses(keys, paths.key(source), source, used)
-    }
-  }
-
+  require found.has_uses_of(lines, keys)
   claim loses_no_reference(lines, keys, project)
 }
 

@@ -41,6 +41,16 @@ pub spec fn Found.has_uses(self, keys: [Text], user: Text, source: Str, used: St
   }
 }
 
+pub spec fn Found.has_uses_of(self, lines: [Line], keys: [Text]) -> Bool {
+  opaque
+
+  every line in lines {
+    if split(line.text) is some((source, _, used)) {
+      @has_uses(keys, paths.key(source), source, used)
+    }
+  }
+}
+
 spec fn Found.is_among(self, file_count: Size) -> Bool {
   (every file in @from_outside { file < file_count })
     and every reference in @between { reference.from < file_count and reference.to < file_count }
@@ -57,12 +67,7 @@ pub spec fn are_laid_out_alike(lines: [Line]) -> Bool {
 }
 
 pub fn read(lines: [Line], catalog: Catalog, edit problems: List<Problem>) -> Found {
-  claim has_error(problems) or every line in lines {
-    if split(line.text) is some((source, _, used)) {
-      result.has_uses(catalog.keys, paths.key(source), source, used)
-    }
-  }
-
+  claim has_error(problems) or result.has_uses_of(lines, catalog.keys)
   claim has_error(problems) or are_laid_out_alike(lines)
 
   claim result.is_among(catalog.keys.size)
@@ -70,12 +75,7 @@ pub fn read(lines: [Line], catalog: Catalog, edit problems: List<Problem>) -> Fo
 
   var found = Found {}, list_separator: Separator? = none
   for at, line in lines {
-    invariant has_error(problems) or every done in 0..at {
-      if split(lines[done].text) is some((source, _, used)) {
-        found.has_uses(catalog.keys, paths.key(source), source, used)
-      }
-    }
-
+    invariant has_error(problems) or found.has_uses_of(lines[..at], catalog.keys)
     invariant has_error(problems) or are_laid_out_alike(lines[..at])
     invariant has_error(problems) or at == 0 or list_separator == split(lines[0].text)?.1
 

@@ -59,12 +59,16 @@ pub fn lines_of(part: Part, pasted: Str, comment_like_name: Str? = none) -> List
     == pasted.trim_prefix("\u{feff}")
       .lines()
       .map(whole => whole.trim())
-      .filter(
-        text => text != "" and (comment_like_name is not none or not looks_like_comment(text))
-      )
+      .filter(text => text != "")
+      .filter(text => comment_like_name is not none or not looks_like_comment(text))
 
   var lines = List<Line>()
-  for line in all_lines_of(part, pasted) {
+  written = all_lines_of(part, pasted)
+  for at, line in written {
+    invariant lines.map(it => it.text) == written[..at]
+      .map(it => it.text)
+      .filter(text => comment_like_name is not none or not looks_like_comment(text))
+
     if not looks_like_comment(line.text) {
       lines.push(line)
     } else if comment_like_name is not none {
