@@ -62,7 +62,7 @@ pub view Editor() {
     <div class="halves lists">
       for part in Part.all { <PartField part={part}/> }
     </div>
-    <p class="muted comments">
+    <p class="muted">
       "A comment is a line that's just #, or starts with # and a space. In the file list, one that "
       "could be a path and a size is an error. If a listed file or folder at the top has a name like "
       "“# Main”, the references, shipped files and patterns have no comments."
@@ -124,7 +124,8 @@ view TextField(part: Part) {
 
 view Problems(found: List<Problem>) {
   var shown_count: Size = first_problems
-  live errors_first = found.sorted_by(problem => problem.severity != :error)
+  live errors_first =
+    found.sorted_by(problem => (problem.severity != :error, problem.line else Int.max_value()))
 
   if found.is_empty() { return }
   <ul class="problems">

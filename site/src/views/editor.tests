@@ -550,6 +550,8 @@ test "the Project screen says what a comment is, and how to list a file that loo
   )
   expect tab.texts(css(".problems .danger"))
     == ["Error on line 2: This could be a file or a comment. Put ./ before it, or take it out."]
+  change(tab, "Files", "boot.scene 1\nno size\n# Main/old.png 40")
+  expect tab.texts(css(".problems .danger strong")) == ["Error on line 2", "Error on line 3"]
   change(tab, "Files", "boot.scene 1\n./# Main/old.png 40")
   expect queue(tab) == ["old.png 40 B"]
 }
