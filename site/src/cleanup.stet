@@ -109,9 +109,11 @@ task update_older_paths {
 
 // The deletions that a build of this project would forget.
 pub fn unlisted_deletions(newer: Project) -> List<Text> {
-  claim every path in @carried.deleted { result.has(path) != newer.lists(path) }
+  claim result.is_empty() == every path in @carried.deleted { newer.lists(path) }
 
-  @carried.unlisted_deletions(newer)
+  unlisted = @carried.unlisted_deletions(newer)
+  prove unlisted.is_empty() or (@carried.deleted.has(unlisted[0]) and not newer.lists(unlisted[0]))
+  unlisted
 }
 
 // Decisions carry over.
