@@ -1,6 +1,7 @@
-// The page tests use the sample project, and their figures were added up by hand from its lists.
+// The queue and its screens. The sample project's figures were added up by hand from its lists.
 import test_tabs { css, open_tab }
-import ./screen { open_cluster, open_name, queue }
+import ./input/sources { Sources }
+import ./screen { open_cluster, open_name, open_saved, queue, removal_list }
 
 with test_tabs
 
@@ -142,4 +143,19 @@ test "the table of all files starts with the largest, and says where each stands
     == ["trailer/flythrough.mp4", "levels/sunken_abbey/abbey.lightmap", "art/harbor/docks.png"]
   expect tab.texts(css("td .swatch"))[..3] == ["In the queue", "Kept", "In the game"]
   expect tab.texts(css("td:last-child"))[..3] == ["210 MB", "164 MB", "120 MB"]
+}
+
+test "deleting a file that's loaded after a condition asks first" {
+  tab = open_saved(Sources {
+    files: "boot.scene 1\nui/hard.png 20\nsfx/alarm_1.wav 50\nmusic/theme.ogg 9",
+    references: "boot.scene -> ui/hard.png",
+    shipped: "boot.scene",
+    patterns: `if mode == "hard" { play("sfx/alarm_" + n) }`,
+  })
+
+  tab.click("Delete cluster")
+  expect tab.is_visible("Delete 1 doubtful file?")
+  tab.click("Delete anyway")
+  tab.click("Delete cluster")
+  expect removal_list(tab) == ["music/theme.ogg", "sfx/alarm_1.wav"]
 }

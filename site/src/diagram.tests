@@ -3,7 +3,7 @@ import ./input/sources { Sources }
 import ./rules/decisions { Decisions }
 import ./rules/drawn { SomeFile, drawn_links, links_of, project_of }
 import ./rules/review { Review }
-import ./trials { imports, materials, rocks }
+import ./small_projects { imports, materials, rocks }
 
 fn diagrams(project: Project) -> List<Diagram> {
   Review(project, Decisions {}).queue.map(cluster => of(cluster, project))

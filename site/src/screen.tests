@@ -44,3 +44,18 @@ pub fn open_saved(pasted: Sources, deleted: List<Text> = [], kept: List<Text> = 
 pub fn listed(tab: BrowserTab, title: Str) -> List<Text> {
   tab.texts(css("section[aria-label='{title}'] .file-link"))
 }
+
+pub fn with_own_project() -> BrowserTab {
+  tab = open_tab("/")
+  tab.click("Paste in your own project")
+  tab.type("Files", "main.scene 1\nold.scene 20\nold.png 300\nicon_a.png 40")
+  tab.type("References", "old.scene -> old.png")
+  tab.type("Shipped files", "main.scene")
+  tab.click("Build the queue")
+  tab
+}
+
+pub fn removal_list(tab: BrowserTab) -> List<Text> {
+  tab.click("Removal list")
+  tab.texts(css("td .file-link")).sorted()
+}

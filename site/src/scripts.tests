@@ -1,7 +1,7 @@
 import ./input/reading
 import ./input/sources { Sources }
 import ./rules/decisions { Decisions }
-import ./trials { imports, materials, rocks }
+import ./small_projects { imports, materials, rocks }
 
 const awkward = Sources {
   files: "main 1\n-it's $(x).png 2\nb 4\na 1000",

@@ -1,7 +1,7 @@
 import ./outcomes { complaints }
 import ./reading
 import ./sources { Sources }
-import ../trials { rocks }
+import ../small_projects { rocks }
 
 test ending_of {
   ".meta"      => ".meta"

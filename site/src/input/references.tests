@@ -1,6 +1,7 @@
 // Writes drawn references in each way that a tool might, and reads them back.
 import ../large
 import ../rules/paths
+import ../small_projects { five_files, rock_folders }
 import ./outcomes { complaints, queued }
 import ./reading
 import ./sources { Sources }
@@ -108,11 +109,6 @@ test "the file list and a shipped line may each have their own spelling" (
   }
 }
 
-const five_files = Sources {
-  files: "boot.scene 1\na.png 2\nb.png 30\nc.png 400\nold.png 7",
-  shipped: "boot.scene",
-}
-
 test "a reference that runs on to a second line is refused" {
   references = each(
     "boot.scene -> a.png,\nb.png, c.png",
@@ -186,31 +182,20 @@ test "names that run on to a new line are refused, unless they look just like th
   }
 }
 
-const rocks = Sources {
-  files: """
-    boot.scene 1
-    art/rocks/a.png 20
-    art/rocks/big/b.png 300
-    art/rocks_old/c.png 4
-    art/old.scene 5
-    """,
-  shipped: "boot.scene",
-}
-
 test "a reference to a folder or a wildcard protects all that it covers" {
   name = each("art/rocks/", `Art\Rocks`, "art/rocks/**/*.png")
-  pasted = Sources { ..rocks, references: "boot.scene -> {name}" }
+  pasted = Sources { ..rock_folders, references: "boot.scene -> {name}" }
   expect queued(pasted) == ["art/old.scene 5", "art/rocks_old/c.png 4"]
   expect complaints(pasted).is_empty()
 }
 
 test "a name that covers nothing is a warning" {
-  pasted = Sources { ..rocks, references: "boot.scene -> art/sand/" }
+  pasted = Sources { ..rock_folders, references: "boot.scene -> art/sand/" }
   expect complaints(pasted) == ["warning in references 1"] and queued(pasted).size == 4
 }
 
 test "a folder may be beside its user, which then holds its files, but an empty name isn't one" {
-  pasted = Sources { ..rocks, references: "art/old.scene -> rocks/," }
+  pasted = Sources { ..rock_folders, references: "art/old.scene -> rocks/," }
   expect queued(pasted) == ["art/old.scene 325", "art/rocks_old/c.png 4"]
   expect complaints(pasted).is_empty()
 }

@@ -2,7 +2,7 @@ import ../input/outcomes { queued }
 import ../input/reading
 import ../input/sources { Sources }
 import ../large
-import ../trials { folders, imports, materials, rocks }
+import ../small_projects { folders, imports, materials, rocks }
 import ./decisions { Decisions, Moves }
 import ./doubts
 import ./project { Project }

@@ -13,7 +13,7 @@ const first_problems = 5
 // A browser takes seconds to lay out a field of several megabytes.
 const max_field_bytes = 200_000
 
-table title(part: Part) -> Str {
+pub table title(part: Part) -> Str {
   :files      => "Files"
   :references => "References"
   :shipped    => "Shipped files"

@@ -2,7 +2,7 @@
 import test_tabs { BrowserTab, css, open_tab }
 import ../input/sources { Sources }
 import ../screen { change, open_cluster, open_saved, queue, steps, totals }
-import ../trials
+import ../small_projects
 
 with test_tabs
 
@@ -69,8 +69,8 @@ test "a shared file goes with its folder, and what's used outside it is orphaned
 }
 
 test "the folder's own sidecar goes last, and its parent's stays" {
-  files = "{trials.folders.files}\nart/old/gone.png.meta 16"
-  tab = open_saved(Sources { ..trials.folders, files })
+  files = "{small_projects.folders.files}\nart/old/gone.png.meta 16"
+  tab = open_saved(Sources { ..small_projects.folders, files })
   expect button_for(tab, "a.png") == "Delete folder art/old/ (5 files, 598 B)"
   tab.click(css("button.folder"))
   expect queue(tab).is_empty() and steps(tab)[4..] == ["4 art/old.meta"]

@@ -1,5 +1,7 @@
 import test_tabs { BrowserTab, css, open_tab }
-import ../screen { queue, totals }
+import ../input/sources { Sources }
+import ../screen { open_saved, queue, totals }
+import ../small_projects { rock_folders }
 
 with test_tabs
 
@@ -66,4 +68,13 @@ test "an empty list says where its files will come from" {
   expect tab.is_visible("Nothing to remove yet")
   tab.click("Go to the queue")
   expect queue(tab).size == 8
+}
+
+test "deleting a scene frees the folder that it refers to, and the scene goes first" {
+  tab = open_saved(Sources { ..rock_folders, references: "art/old.scene -> rocks/," })
+  expect queue(tab) == ["old.scene 325 B", "c.png 4 B"]
+  tab.click("Delete cluster")
+  tab.click("Removal list")
+  expect tab.is_visible("Removing 3 files frees 325 B")
+  expect tab.texts(css("td .file-link"))[0] == "art/old.scene"
 }

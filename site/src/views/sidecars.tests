@@ -2,7 +2,7 @@
 import test_tabs { BrowserTab, css, open_tab }
 import ../input/sources { Sources }
 import ../screen { change, listed, open_cluster, open_saved, queue, steps, totals }
-import ../trials { folders, footsteps, imports, materials, rocks }
+import ../small_projects { folders, footsteps, imports, materials, rocks }
 
 with test_tabs
 

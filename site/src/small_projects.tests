@@ -1,6 +1,38 @@
-// Small projects with sidecars, which tests of the rules and of the page share.
+// Small projects that tests of the rules and of the page share.
 import ./input/sources { Sources }
 
+pub const two_leftovers = Sources {
+  files: "boot.scene 1\na.png 20\nold.png 7",
+  shipped: "boot.scene",
+}
+
+pub const one_in_use = Sources {
+  files: "main.scene 1\nrock.png 20\nold.png 300\nolder.png 4000",
+  references: "main.scene -> rock.png",
+  shipped: "main.scene",
+}
+
+pub const five_files = Sources {
+  files: "boot.scene 1\na.png 2\nb.png 30\nc.png 400\nold.png 7",
+  references: "boot.scene -> a.png",
+  shipped: "boot.scene",
+}
+
+// The same file list without b.png and c.png.
+pub const three_files = "boot.scene 1\na.png 2\nold.png 7"
+
+pub const rock_folders = Sources {
+  files: """
+    boot.scene 1
+    art/rocks/a.png 20
+    art/rocks/big/b.png 300
+    art/rocks_old/c.png 4
+    art/old.scene 5
+    """,
+  shipped: "boot.scene",
+}
+
+// The rest have sidecars.
 pub const rocks = Sources {
   files: """
     boot.scene 1
