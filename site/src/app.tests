@@ -1,7 +1,7 @@
 // The queue and its screens. The sample project's figures were added up by hand from its lists.
 import test_tabs { css, open_tab }
 import ./input/sources { Sources }
-import ./screen { open_cluster, open_name, open_saved, queue, removal_list }
+import ./screen { open_cluster, open_name, open_saved, queue, removal_list, search }
 
 with test_tabs
 
@@ -157,5 +157,14 @@ test "deleting a file that's loaded after a condition asks first" {
   expect tab.is_visible("Delete 1 doubtful file?")
   tab.click("Delete anyway")
   tab.click("Delete cluster")
-  expect removal_list(tab) == ["music/theme.ogg", "sfx/alarm_1.wav"]
+  expect removal_list(tab).sorted() == ["music/theme.ogg", "sfx/alarm_1.wav"]
+}
+
+test "the table of all files can be searched by part of a name" {
+  tab = open_tab("/")
+  tab.click("All files")
+  (wanted, path) =
+    each(("docks.mesh", "art/harbor/docks.mesh"), ("wren_happy", "portraits/wren_happy.png"))
+  search(tab, wanted)
+  expect tab.texts(css("td .file-link")) == [path]
 }

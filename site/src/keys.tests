@@ -1,12 +1,19 @@
 import test_tabs { css, open_tab }
-import ./screen { open_cluster, open_name, queue, totals }
+import ./screen { Totals, open_cluster, open_name, queue, totals }
 
 with test_tabs
 
 test "the queue can be worked from the keyboard" {
   tab = open_tab("/")
   for key in ["p", "n", "n", "d", "p", "s", "p", "k"] { tab.press(key) }
-  expect totals(tab).ends_with("606 MB 11 files, 0 B 0 files, 344 MB 13 files, 552 MB 8 files")
+  expect totals(tab) is Totals {
+    kept: "606 MB 11 files",
+    shared: "0 B 0 files",
+    queued: "344 MB 13 files",
+    to_remove: "552 MB 8 files",
+    ..,
+  }
+
   tab.press("ctrl+z")
   expect open_name(tab) == "abbey.scene"
   tab.press("ctrl+shift+z")
@@ -39,7 +46,7 @@ test "S never deletes a doubtful file, nor what one uses, and D asks first" {
     tab.press("s")
   }
 
-  expect totals(tab).ends_with("894 MB 15 files")
+  expect totals(tab).to_remove == "894 MB 15 files"
   open_cluster(tab, "kraken.prefab")
   tab.press("d")
   expect tab.is_visible("Delete 3 doubtful files?")

@@ -1,3 +1,6 @@
+import ./outcomes { complaints }
+import ./sources { Sources }
+
 fn entries(pasted: Str) -> List<(Text, Size)> {
   var problems = List<Problem>()
   assets = read(pasted, edit problems)
@@ -5,11 +8,8 @@ fn entries(pasted: Str) -> List<(Text, Size)> {
   assets.map(asset => (asset.path, asset.bytes))
 }
 
-fn complaints(pasted: Str) -> List<Text> {
-  var problems = List<Problem>()
-  _ = read(pasted, edit problems)
-  problems.map(problem => "{problem.severity.name} {problem.line else 0}")
-}
+// The other lists give no problem of their own, so long as some file is read.
+fn all_shipped(files: Str) -> Sources { Sources { files, references: "# None.", shipped: "*" } }
 
 test "a size can come first or last, in bytes or with a unit" {
   line = each(
@@ -36,9 +36,9 @@ test "a list whose sizes all have a unit needs no tabs" {
 }
 
 test "only a path that's just total, after its size, is taken for one" {
-  expect complaints("1 a.png\n{each("28 total", "28\ttotal", "28 B\ttotal", `"28","total"`)}")
-    == ["warning 2"]
-  expect complaints("28 total\n1 ./total") == ["warning 1"]
+  total = each("28 total", "28\ttotal", "28 B\ttotal", `"28","total"`)
+  expect complaints(all_shipped("1 a.png\n{total}")) == ["warning in files 2"]
+  expect complaints(all_shipped("28 total\n1 ./total")) == ["warning in files 1"]
   expect entries("1 ./total\n2 Total\n3 a/total\n4 total 2").size == 4
   expect entries("total 28\na.png 1") == [("total", 28), ("a.png", 1)]
 }
@@ -46,7 +46,8 @@ test "only a path that's just total, after its size, is taken for one" {
 test "one bare size anywhere means that a unit needs a tab after it" {
   bare = each("1 a.png", "1\ta.png", `"1,024","a.png"`, "28 total")
   line = each("2.4 MB old.png", "300 b side.ogg", "1,024  KiB  a b", "300 p side.ogg")
-  expect complaints("{line}\n{bare}").filter(it => it.starts_with("error")) == ["error 1"]
+  pasted = all_shipped("{line}\n{bare}\n1 B\tboot.scene")
+  expect complaints(pasted).filter(it => it.starts_with("error")) == ["error in files 1"]
 }
 
 test "a line that can only be read one way needs no tab" {
@@ -71,14 +72,15 @@ test "a line that can't be read is an error" {
     "a.png 2 PB",
     "a.png 1,5 MB",
   )
-  expect complaints("fine.png 1\n\n{line}") == ["error 3"]
+  expect complaints(all_shipped("fine.png 1\n\n{line}")) == ["error in files 3"]
 }
 
 test "folders and repeated files would count bytes twice, so they're left out" {
   pasted = "5\t./art/old/a.png\n5\tart\\old\\a.png\n5\t./art/old\n5\t./art\n5\t."
   var problems = List<Problem>()
   expect read(pasted, edit problems) == [Asset { path: "art/old/a.png", bytes: 5 }]
-  expect complaints(pasted) == ["warning 2", "warning 3", "warning 4", "warning 5"]
+  expect complaints(all_shipped(pasted))
+    == ["warning in files 2", "warning in files 3", "warning in files 4", "warning in files 5"]
 }
 
 const words: List<Text> = ["a", "2", "300", "b", "MB", "1,024", "é", "#x", "-", "it's", "x.png"]
@@ -131,13 +133,13 @@ test "what wc -c prints gives just the files that it counted, or is refused" (
     is_dotted = file.is_dotted or path == "total"
     lines.push("{file.bytes} {if is_dotted { "./" } else { "" }}{path}")
     if not is_dotted and unit_words.has(word) and file.rest is not none {
-      expected.push("error {lines.size}")
+      expected.push("error in files {lines.size}")
     }
   }
 
   lines.push("{counted.sum(it => it.1)} total")
   pasted = lines.map(line => if is_padded { "   {line}" } else { line }).join("\n")
-  expect complaints(pasted) == expected + ["warning {lines.size}"]
+  expect complaints(all_shipped(pasted)) == expected + ["warning in files {lines.size}"]
   if expected.is_empty() {
     var problems = List<Problem>()
     expect read(pasted, edit problems).map(asset => (asset.path, asset.bytes)) == counted

@@ -1,7 +1,7 @@
 // The Project screen: filling in the lists, mending them, and forgetting them.
 import test_tabs { css, open_tab }
 import ../input/sources { Sources }
-import ../screen { change, open_saved, queue, totals, with_own_project }
+import ../screen { Totals, change, open_saved, queue, totals, with_own_project }
 import ../small_projects { rocks, two_leftovers }
 
 with test_tabs
@@ -11,8 +11,15 @@ test "a pasted project and its decisions outlast a reload" {
   expect queue(tab) == ["old.scene 320 B", "icon_a.png 40 B"]
   tab.click("Delete cluster")
   tab.reload()
-  expect totals(tab)
-    == "361 B 4 files, 1 B 1 file, 0 B 0 files, 0 B 0 files, 40 B 1 file, 320 B 2 files"
+  expect totals(tab) == Totals {
+    whole: "361 B 4 files",
+    in_game: "1 B 1 file",
+    kept: "0 B 0 files",
+    shared: "0 B 0 files",
+    queued: "40 B 1 file",
+    to_remove: "320 B 2 files",
+  }
+
   tab.click("Project")
   expect tab.value("References") == "old.scene -> old.png"
 }
@@ -59,8 +66,14 @@ test "levels that ship by a wildcard stay out of the queue" {
   tab.type("Shipped files", "levels/**/*.scene")
   tab.click("Build the queue")
   expect queue(tab) == ["old.png 7 B"]
-  expect totals(tab)
-    == "177 B 4 files, 170 B 3 files, 0 B 0 files, 0 B 0 files, 7 B 1 file, 0 B 0 files"
+  expect totals(tab) == Totals {
+    whole: "177 B 4 files",
+    in_game: "170 B 3 files",
+    kept: "0 B 0 files",
+    shared: "0 B 0 files",
+    queued: "7 B 1 file",
+    to_remove: "0 B 0 files",
+  }
 }
 
 test "a list can come from a file, if that's text" {

@@ -34,7 +34,7 @@ test "a click deletes the folder's clusters as one decision, which is saved" {
   open_cluster(tab, each("a.png", "b.png"))
   tab.click("Delete folder old/ (3 files, 600 B)")
   expect tab.is_visible("Added 600 B to the removal list.")
-  expect totals(tab).ends_with("600 B 3 files") and queue(tab) == ["d.png 9 B", "top.png 5 B"]
+  expect totals(tab).to_remove == "600 B 3 files" and queue(tab) == ["d.png 9 B", "top.png 5 B"]
   tab.click("Undo")
   expect queue(tab).size == 5 and tab.is_disabled("Undo")
   tab.click("Redo")
@@ -50,9 +50,9 @@ test "files that are on the list already aren't counted, and Undo leaves them th
   expect button_for(tab, "a.png") == "Delete folder old/ (2 files, 530 B)" and spared(tab) == ""
   tab.click(css("button.folder"))
   expect tab.is_visible("Added 530 B to the removal list.")
-  expect totals(tab).ends_with("600 B 3 files")
+  expect totals(tab).to_remove == "600 B 3 files"
   tab.click("Undo")
-  expect totals(tab).ends_with(", 70 B 1 file")
+  expect totals(tab).to_remove == "70 B 1 file"
 }
 
 test "a shared file goes with its folder, and what's used outside it is orphaned" {
@@ -88,7 +88,7 @@ test "a doubtful file in another of the folder's clusters needs a yes" {
   tab.click(css("button.folder"))
   expect tab.is_visible("Delete 1 doubtful file?")
   tab.click("Cancel")
-  expect totals(tab).ends_with(", 0 B 0 files") and tab.is_disabled("Undo")
+  expect totals(tab).to_remove == "0 B 0 files" and tab.is_disabled("Undo")
 
   tab.click(css("button.folder"))
   tab.click("Delete anyway")
@@ -124,7 +124,7 @@ test "files that are still needed stay, with the folder's sidecar, and aren't co
   expect spared(tab)
     == "Deleting the folder leaves 5 files that the game, a kept file or a leftover outside it still needs."
   tab.click("Delete folder old/ (1 file, 500 B)")
-  expect totals(tab).ends_with("500 B 1 file") and queue(tab) == ["x.scene 88 B"]
+  expect totals(tab).to_remove == "500 B 1 file" and queue(tab) == ["x.scene 88 B"]
 
   // What was spared doesn't go later by surprise.
   change(tab, "References", "boot.scene -> old/used.png")
@@ -164,7 +164,7 @@ test "a yes deletes nothing if another tab has changed what would go" {
   test_tabs.wait(1s)
   first.click("Delete anyway")
   expect first.is_visible("Another tab changed this folder, so nothing was deleted.")
-  expect totals(first).ends_with(", 0 B 0 files")
+  expect totals(first).to_remove == "0 B 0 files"
 }
 
 test "a yes deletes the same files if another tab has only renumbered them" {
@@ -173,7 +173,7 @@ test "a yes deletes the same files if another tab has only renumbered them" {
   change(open_tab("/"), "Files", "art/big.png 900\n{sounds.files}")
   test_tabs.wait(1s)
   first.click("Delete anyway")
-  expect queue(first) == ["big.png 900 B"] and totals(first).ends_with("140 B 2 files")
+  expect queue(first) == ["big.png 900 B"] and totals(first).to_remove == "140 B 2 files"
 }
 
 test "a long folder name doesn't push the button off a phone's screen" {

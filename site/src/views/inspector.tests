@@ -1,19 +1,12 @@
-import test_tabs { BrowserTab, css, open_tab }
+import test_tabs { css, open_tab }
 import ../navigation
-import ../screen { listed, open_name, queue }
+import ../screen { listed, open_details, open_name, queue }
 
 with test_tabs
 
-fn inspect(tab: BrowserTab, name: Str) {
-  tab.click("All files")
-  tab.type(css("input[type=search]"), name)
-  test_tabs.wait(1s)
-  tab.click(css("td .file-link"))
-}
-
 test "a file in the game shows the chain that holds it, and can't be decided on" {
   tab = open_tab("/")
-  inspect(tab, "docks.mesh")
+  open_details(tab, "art/harbor/docks.mesh")
   expect listed(tab, "It stays because of this chain")
     == ["game/boot.scene", "levels/harbor/harbor.scene", "art/harbor/docks.mesh"]
   expect listed(tab, "Used by") == ["levels/harbor/harbor.scene"]
@@ -23,7 +16,7 @@ test "a file in the game shows the chain that holds it, and can't be decided on"
 
 test "a match is marked doubtful even while it's in the game" {
   tab = open_tab("/")
-  inspect(tab, "wren_happy")
+  open_details(tab, "portraits/wren_happy.png")
   expect tab.texts(css("dialog .row .badge")) == ["Doubtful"]
   expect tab.texts(css(".chain li:last-child .badge")) == ["Doubtful"]
   expect tab.is_visible(`It matches portraits/{speaker}_{mood} in dialogue.lua:118`)
@@ -38,7 +31,7 @@ test "a shared file on the map names the clusters that hold it" {
 
 test "keeping one file takes it and what it uses out of its cluster" {
   tab = open_tab("/")
-  inspect(tab, "glacier.mesh")
+  open_details(tab, "art/frost/glacier.mesh")
   tab.click("Go to its cluster")
   tab.click("art/frost/glacier.mesh")
   tab.click("Keep this file")
@@ -46,7 +39,7 @@ test "keeping one file takes it and what it uses out of its cluster" {
   expect queue(tab)[4] == "frost_pass.scene 101 MB" and open_name(tab) == "frost_pass.scene"
   expect tab.texts(css("td:last-child")) == ["58 MB", "33 MB", "6 MB", "2 MB", "2 MB"]
 
-  inspect(tab, "glacier.png")
+  open_details(tab, "art/frost/glacier.png")
   tab.click("Stop keeping glacier.mesh")
   tab.click("Go to its cluster")
   expect queue(tab)[1] == "frost_pass.scene 301 MB"

@@ -14,8 +14,7 @@ test "a new reference takes a file off the removal list" {
   expect tab.is_visible(
     "The new lists need 1 file that you'd deleted, so it came off the removal list."
   )
-  tab.click("Removal list")
-  expect tab.texts(css("td .file-link")) == ["old.scene"]
+  expect removal_list(tab) == ["old.scene"]
   tab.click("See the warnings")
   expect tab.texts(css(".problems li")) == ["Warning on line 2: lost.png isn't in the file list."]
 }
@@ -54,7 +53,7 @@ test "building from half a file list asks before it forgets the other half's del
   tab.click("Removal list")
   expect tab.is_visible("Removing 3 files frees 437 B")
   tab.click("Undo")
-  expect removal_list(tab) == ["b.png", "c.png"]
+  expect removal_list(tab).sorted() == ["b.png", "c.png"]
   tab.click("Redo")
 
   tab.click("Project")

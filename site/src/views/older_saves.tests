@@ -2,7 +2,7 @@
 import test_tabs { BrowserTab, css, open_tab }
 import ../input/sources { Part, Sources }
 import ../navigation
-import ../screen { change, open_saved, queue, removal_list, totals }
+import ../screen { Totals, change, open_saved, queue, removal_list, totals }
 import ../small_projects { one_in_use }
 import ./editor { title }
 
@@ -25,8 +25,7 @@ fn with_shipped_level_deleted() -> BrowserTab {
 
 test "a saved project opens with nothing that ships on its removal list" {
   tab = with_shipped_level_deleted()
-  tab.click("Removal list")
-  expect tab.texts(css("td .file-link")) == ["art/old.png"]
+  expect removal_list(tab) == ["art/old.png"]
   expect tab.is_visible("Removing 1 file frees 7 B")
 }
 
@@ -45,7 +44,7 @@ test "saved lists open with a total left out, and with a folder's files off the 
   }
 
   tab = open_saved(saved, deleted: ["total", "rocks/a.png", "old.png"])
-  expect totals(tab).starts_with("28 B 3 files") and removal_list(tab) == ["old.png"]
+  expect totals(tab).whole == "28 B 3 files" and removal_list(tab) == ["old.png"]
 }
 
 test "newer lists don't bring back a deletion that was refused as the project opened" {
@@ -58,8 +57,7 @@ test "newer lists don't bring back a deletion that was refused as the project op
   change(tab, list, text)
   expect queue(tab).join(", ") == back_in_queue
   expect not tab.has_text(css("body"), "came off the removal list")
-  tab.click("Removal list")
-  expect tab.texts(css("td .file-link")) == ["art/old.png"]
+  expect removal_list(tab) == ["art/old.png"]
 }
 
 test "deleting a file doesn't bring back a deletion that was refused as the project opened" {
@@ -91,7 +89,7 @@ test "saved lists that can't be read give no queue until they're mended" {
   expect queue(tab).is_empty()
   expect tab.is_visible("The queue wasn't built. Mend the errors below, and try again.")
   change(tab, "References", one_in_use.references)
-  expect queue(tab) == ["older.png 4 kB"] and totals(tab).ends_with("300 B 1 file")
+  expect queue(tab) == ["older.png 4 kB"] and totals(tab).to_remove == "300 B 1 file"
 }
 
 test "no screen or key offers a file while the saved lists have an error" {
@@ -116,7 +114,7 @@ test "a deletion carries over from saved lists that now have an error, once they
   tab = open_saved(saved, deleted: ["old.scene", "old.png"])
   expect tab.count(css(".problems .danger")) == 1
   change(tab, "Files", files.replace("MB ", "MB\t"))
-  expect removal_list(tab) == ["old.png", "old.scene"]
+  expect removal_list(tab).sorted() == ["old.png", "old.scene"]
 }
 
 test "a build asks about a deleted file that mending the saved lists has taken out" {
@@ -143,5 +141,11 @@ test "whichever line of the saved lists has an error, mending it keeps every dec
   tab = open_saved(saved, deleted: ["old.scene", "old.png"], kept: ["kept.png"])
   expect tab.count(css(".problems .danger")) > 0
   change(tab, title(part), good.text(part))
-  expect totals(tab).ends_with("400 B 1 file, 0 B 0 files, 0 B 0 files, 32 B 2 files")
+  expect totals(tab) is Totals {
+    kept: "400 B 1 file",
+    shared: "0 B 0 files",
+    queued: "0 B 0 files",
+    to_remove: "32 B 2 files",
+    ..,
+  }
 }

@@ -1,6 +1,6 @@
 import test_tabs { BrowserTab, css, open_tab }
 import ../input/sources { Sources }
-import ../screen { open_saved, queue, totals }
+import ../screen { Totals, open_saved, queue, totals }
 import ../small_projects { rock_folders }
 
 with test_tabs
@@ -53,12 +53,26 @@ test "a file that's put back returns to the queue with what it uses" {
 
 test "the totals and their bar follow each decision" {
   tab = open_tab("/")
-  expect totals(tab)
-    == "2.1 GB 46 files, 645 MB 14 files, 0 B 0 files, 87 MB 2 files, 1.4 GB 30 files, 0 B 0 files"
+  expect totals(tab) == Totals {
+    whole: "2.1 GB 46 files",
+    in_game: "645 MB 14 files",
+    kept: "0 B 0 files",
+    shared: "87 MB 2 files",
+    queued: "1.4 GB 30 files",
+    to_remove: "0 B 0 files",
+  }
+
   tab.click("Keep cluster")
   tab.click("Delete all but the doubtful (293 MB)")
-  expect totals(tab)
-    == "2.1 GB 46 files, 645 MB 14 files, 606 MB 11 files, 0 B 0 files, 603 MB 16 files, 293 MB 5 files"
+  expect totals(tab) == Totals {
+    whole: "2.1 GB 46 files",
+    in_game: "645 MB 14 files",
+    kept: "606 MB 11 files",
+    shared: "0 B 0 files",
+    queued: "603 MB 16 files",
+    to_remove: "293 MB 5 files",
+  }
+
   expect tab.attribute(css(".space-bar .is-deleted"), "style")?.starts_with("width: 13.64") == true
 }
 

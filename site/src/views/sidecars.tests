@@ -1,20 +1,18 @@
 // What the page shows and does for projects that have sidecars.
-import test_tabs { BrowserTab, css, open_tab }
+import test_tabs { css, open_tab }
 import ../input/sources { Sources }
-import ../screen { change, listed, open_cluster, open_saved, queue, steps, totals }
+import ../screen {
+  Totals, change, listed, open_cluster, open_details, open_saved, queue, removal_list, steps,
+  totals,
+}
 import ../small_projects { folders, footsteps, imports, materials, rocks }
 
 with test_tabs
 
-fn open_details(tab: BrowserTab, path: Str) {
-  if tab.is_visible("Close") { tab.click("Close") }
-  tab.click("All files")
-  tab.click(path)
-}
-
 test "sidecars are counted, deleted and put back with their files" {
   tab = open_saved(rocks)
-  expect tab.count(css(".notice")) == 0 and totals(tab).starts_with("703 B 9 files, 47 B 4 files")
+  expect tab.count(css(".notice")) == 0
+    and totals(tab) is Totals { whole: "703 B 9 files", in_game: "47 B 4 files", .. }
   expect queue(tab) == ["old.scene 624 B", "gone.png.meta 32 B"]
   expect tab.is_visible("Nothing else refers to this file, and it alone holds 3 more files.")
   tab.click("Delete cluster")
@@ -50,12 +48,25 @@ test "a circle is counted and marked without its sidecars" {
 test "a folder's sidecar passes to the last of its files, and goes after it" {
   tab = open_saved(folders)
   expect queue(tab) == ["a.png 508 B", "b.png 70 B"]
-  expect totals(tab)
-    == "625 B 7 files, 43 B 3 files, 0 B 0 files, 4 B 1 file, 578 B 3 files, 0 B 0 files"
+  expect totals(tab) == Totals {
+    whole: "625 B 7 files",
+    in_game: "43 B 3 files",
+    kept: "0 B 0 files",
+    shared: "4 B 1 file",
+    queued: "578 B 3 files",
+    to_remove: "0 B 0 files",
+  }
+
   tab.click("Delete cluster")
   expect queue(tab) == ["b.png 74 B"] and tab.texts(css(".entry .badge")) == ["Grew"]
   tab.click("Keep cluster")
-  expect totals(tab).ends_with("74 B 2 files, 0 B 0 files, 0 B 0 files, 508 B 2 files")
+  expect totals(tab) is Totals {
+    kept: "74 B 2 files",
+    shared: "0 B 0 files",
+    queued: "0 B 0 files",
+    to_remove: "508 B 2 files",
+    ..,
+  }
 
   tab.click("Undo")
   tab.click("Delete cluster")
@@ -69,7 +80,7 @@ test "a doubtful file's sidecar is spared with it, and so is its folder's" {
   expect queue(tab) == ["old.scene 164 B"]
   expect tab.texts(css(".entry-facts span")) == ["5 files", "3 doubtful"]
   tab.click("Delete all but the doubtful (102 B)")
-  expect queue(tab) == ["step_1.wav 62 B"] and totals(tab).ends_with("102 B 2 files")
+  expect queue(tab) == ["step_1.wav 62 B"] and totals(tab).to_remove == "102 B 2 files"
   expect tab.texts(css(".entry-facts span")) == ["3 files", "3 doubtful", "Newly orphaned"]
 }
 
@@ -87,7 +98,7 @@ const early_deletions: List<Text> = ["old.scene", "rock.png", "sea.png.meta"]
 
 test "a new ending adds the sidecars of deleted files, and takes off a sidecar whose file stays" {
   tab = open_saved(Sources { ..rocks, endings: "" }, deleted: early_deletions)
-  expect totals(tab).ends_with("604 B 3 files")
+  expect totals(tab).to_remove == "604 B 3 files"
   change(tab, "Sidecar endings", ".meta")
   expect tab.is_visible(joined_notice("2 files")) and tab.is_visible(rescued_notice("1 file"))
   for _ in 0..2 {
@@ -104,7 +115,13 @@ test "a deleted file comes off the list if its new sidecar was kept" {
   change(tab, "Sidecar endings", ".meta")
   expect tab.is_visible(joined_notice("1 file")) and tab.is_visible(rescued_notice("2 files"))
   expect steps(tab) == ["1 old.scene", "1 old.scene.meta"]
-  expect totals(tab).ends_with("516 B 2 files, 0 B 0 files, 32 B 1 file, 108 B 2 files")
+  expect totals(tab) is Totals {
+    kept: "516 B 2 files",
+    shared: "0 B 0 files",
+    queued: "32 B 1 file",
+    to_remove: "108 B 2 files",
+    ..,
+  }
 }
 
 test "a newer file list can give a deleted file a sidecar, and a folder's doesn't join" {
@@ -123,7 +140,14 @@ test "taking an ending out leaves what was deleted or kept as it is" {
   tab.click("Queue")
   tab.click("Delete cluster")
   change(tab, "Sidecar endings", "")
-  expect totals(tab).ends_with("516 B 2 files, 0 B 0 files, 38 B 3 files, 108 B 2 files")
+  expect totals(tab) is Totals {
+    kept: "516 B 2 files",
+    shared: "0 B 0 files",
+    queued: "38 B 3 files",
+    to_remove: "108 B 2 files",
+    ..,
+  }
+
   expect not tab.has_text(css("body"), "joined the removal list")
 }
 
@@ -131,7 +155,13 @@ test "to stop keeping one file stops keeping its sidecars" {
   tab = open_saved(rocks, kept: ["rock.png", "rock.png.meta"])
   open_details(tab, "rock.png")
   tab.click("Stop keeping rock.png")
-  expect totals(tab).ends_with("0 B 0 files, 0 B 0 files, 656 B 5 files, 0 B 0 files")
+  expect totals(tab) is Totals {
+    kept: "0 B 0 files",
+    shared: "0 B 0 files",
+    queued: "656 B 5 files",
+    to_remove: "0 B 0 files",
+    ..,
+  }
 }
 
 test "a yes deletes the sidecars that another tab gave its files while the question was open" {
@@ -140,7 +170,7 @@ test "a yes deletes the sidecars that another tab gave its files while the quest
   change(open_tab("/"), "Sidecar endings", ".meta")
   test_tabs.wait(1s)
   first.click("Delete anyway")
-  expect totals(first).ends_with("624 B 4 files")
+  expect totals(first).to_remove == "624 B 4 files"
 }
 
 test "the open cluster says how many of its files are sidecars, of files or folders" {
@@ -233,26 +263,24 @@ test "a build that takes a file off a list that grows doesn't call it shorter" {
     tab.click("Delete cluster")
   }
 
-  expect totals(tab).ends_with("604 B 3 files")
+  expect totals(tab).to_remove == "604 B 3 files"
   change(tab, "Sidecar endings", ".meta")
-  expect totals(tab).ends_with("624 B 4 files") and tab.is_visible(joined_notice("2 files"))
+  expect totals(tab).to_remove == "624 B 4 files" and tab.is_visible(joined_notice("2 files"))
   expect not tab.has_text(css("body"), "shorter")
   expect tab.is_visible(
     "The new lists need 1 file that you'd deleted, so it came off the removal list."
   )
 }
 
-fn removed_paths(tab: BrowserTab) -> List<Text> { steps(tab).map(step => step.cut(' ').1 else "") }
-
 test "a build says just how many files joined the removal list and how many came off" {
   set_time_limit(300s)
   joining: List<Text> = each([], ["old.scene"], ["old.scene", "rock.png"])
   leaving: List<Text> = each([], ["sea.png.meta"], ["sea.png.meta", "boot.scene.meta"])
   tab = open_saved(Sources { ..rocks, endings: "" }, deleted: joining + leaving)
-  before = removed_paths(tab)
+  before = removal_list(tab)
   change(tab, "Sidecar endings", ".meta")
   said = tab.texts(css("[data-kind]")).map(toast => Text(toast.trim_suffix(" ×")))
-  after = removed_paths(tab)
+  after = removal_list(tab)
 
   var expected = List<Text>()
   (joined, came_off) =

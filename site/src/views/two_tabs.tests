@@ -1,7 +1,7 @@
 // One project that's open in two tabs.
 import test_tabs { becomes_true, css, open_tab }
 import ../input/sources { Part }
-import ../screen { change, open_saved, queue, removal_list, totals, with_own_project }
+import ../screen { Totals, change, open_saved, queue, removal_list, totals, with_own_project }
 import ../small_projects { five_files, one_in_use, three_files }
 import ./editor { title }
 
@@ -51,7 +51,13 @@ test "a yes can't delete what another tab kept while the question was open" {
   second.click("Keep cluster")
   test_tabs.wait(1s)
   first.click("Delete anyway")
-  expect totals(first).ends_with("606 MB 11 files, 0 B 0 files, 896 MB 21 files, 0 B 0 files")
+  expect totals(first) is Totals {
+    kept: "606 MB 11 files",
+    shared: "0 B 0 files",
+    queued: "896 MB 21 files",
+    to_remove: "0 B 0 files",
+    ..,
+  }
 }
 
 test "a yes doesn't forget what another tab deleted while the question was open" {
@@ -66,5 +72,5 @@ test "a yes doesn't forget what another tab deleted while the question was open"
   first.click("Build the queue")
   expect first.is_visible("Forget 2 files on the removal list?")
   first.click("Cancel")
-  expect removal_list(first) == ["b.png", "c.png"]
+  expect removal_list(first).sorted() == ["b.png", "c.png"]
 }
