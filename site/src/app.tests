@@ -168,3 +168,32 @@ test "the table of all files can be searched by part of a name" {
   search(tab, wanted)
   expect tab.texts(css("td .file-link")) == [path]
 }
+
+test "a note names the first of a pattern's matches, and a question the first three" {
+  sounds = ["a", "b", "c", "d", "e"].map(name => "sfx/{name}.wav")
+  tab = open_saved(Sources {
+    files: "boot.scene 1\nold.scene 100\n{sounds.map(sound => "{sound} 10").join("\n")}",
+    references: "old.scene -> {sounds.join(", ")}",
+    shipped: "boot.scene",
+    patterns: `sfx/{x}.wav # foot.lua:41`,
+  })
+
+  expect tab.texts(css(".doubt-note li")) == [`sfx/{x}.wav in foot.lua:41 matches a.wav and 4 more`]
+  tab.click("Delete cluster")
+  expect tab.is_visible("Delete 5 doubtful files?")
+  expect tab.is_visible(
+    "A script might load a.wav, b.wav, c.wav and 2 more. Nothing would look broken until that script ran."
+  )
+}
+
+test "undo goes back 200 decisions, and no further" {
+  set_time_limit(300s)
+  files = List.filled_by(205, at => "f{at + 1}.png {at + 1}").join("\n")
+  tab = open_saved(Sources { files: "boot.scene 1\n{files}", shipped: "boot.scene" })
+  for _ in 0..205 { tab.press("d") }
+  expect queue(tab).is_empty()
+  for _ in 0..199 { tab.press("ctrl+z") }
+  tab.click("Undo")
+  expect tab.is_disabled("Undo")
+  expect removal_list(tab).sorted() == ["f201.png", "f202.png", "f203.png", "f204.png", "f205.png"]
+}

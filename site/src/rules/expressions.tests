@@ -1,4 +1,7 @@
 // Draws lines of code, works out the names that they could build, and reads them as patterns.
+import ../input/reading
+import ../input/sources { Sources }
+import ./doubts
 import ./patterns { Pattern, Subject }
 
 const strings: List<Text> = ["sfx/", "hit_", "/vo/", "rock", ".png", "b.wav"]
@@ -180,4 +183,21 @@ test "a short argument there doesn't mark every path that has its letters" {
     "get(n if big else ~)",
   )
   expect not Pattern(fill(lead, fill(call, "\"{short}\""))).matches(Subject("art/harbor.png"))
+}
+
+fn doubtful_files(patterns: Str) -> List<Text> {
+  others = ["maps/m.map", "icons/i.png", "rb", "rb_1.png", "herb.png", "a_1.png", "a/b.png"]
+  files = "boot.scene 1\n{others.map(path => "{path} 1").join("\n")}"
+  project = reading.read(Sources { files, shipped: "boot.scene", patterns }).project
+  found = doubts.find(project)
+  List
+    .filled_by(found.size, file => Size(file))
+    .filter(file => found[file] != :clear)
+    .map(file => Text(project.path(file)))
+}
+
+test "a later or a short argument marks just its own file or folder, or the names that it starts" {
+  expect doubtful_files(`open("maps/" + name, "rb")`) == ["maps/m.map", "rb"]
+  expect doubtful_files(`"icons/{}.png".format("rb")`) == ["icons/i.png", "rb", "rb_1.png"]
+  expect doubtful_files(`"_".join(["a", n])`) == ["a/b.png"]
 }

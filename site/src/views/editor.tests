@@ -131,3 +131,38 @@ test "forgetting a project needs a yes, and brings back the sample" {
   tab.reload()
   expect queue(tab).size == 8
 }
+
+test "errors come before warnings, and each says what's wrong with its line" {
+  tab = open_saved(Sources { ..two_leftovers, references: "boot.scene -> art/a.png" })
+  change(
+    tab,
+    "Files",
+    "1 boot.scene\n5 art\n5 art/a.png\n6 ./art/a.png\n300 b side.ogg\nnosize\n28 total",
+  )
+  expect tab.is_visible("The queue wasn't built. Mend the errors below, and try again.")
+  expect tab.texts(css(".problems li")) == [
+    "Error on line 5: The second word could be a unit or part of the name. Put a tab after the size.",
+    "Error on line 6: Write a path and a size, as in “art/rock.png 2.4 MB”.",
+    "Warning on line 2: This is a folder, so it's left out.",
+    "Warning on line 4: art/a.png is listed already, and counts once.",
+    "Warning on line 7: This looks like a total, so it's left out. If it's a file, write ./total.",
+  ]
+}
+
+test "a long list of problems starts with five, and each click shows four times as many" {
+  tab = open_saved(Sources { ..two_leftovers, references: "boot.scene -> boot.scene" })
+  files = "boot.scene 1{"\nnosize".repeat(30)}"
+  change(tab, "Files", files)
+  for shown in [5, 20] {
+    expect tab.count(css(".problems .danger")) == shown
+    tab.click("Show more of the 30")
+  }
+
+  expect tab.count(css(".problems .danger")) == 30 and not tab.is_visible("Show more of the 30")
+
+  // The list stays open for as long as the screen does.
+  tab.click("Discard changes")
+  expect tab.count(css(".problems")) == 0
+  change(tab, "Files", files)
+  expect tab.count(css(".problems .danger")) == 30
+}

@@ -1,6 +1,7 @@
 import test_tabs { css, open_tab }
+import ../input/sources { Sources }
 import ../navigation
-import ../screen { listed, open_details, open_name, queue }
+import ../screen { listed, open_details, open_name, open_saved, queue, removal_list }
 
 with test_tabs
 
@@ -65,4 +66,48 @@ test "each tooltip is on a button, or else the details of its row's file say the
     tab.press_in(css("tbody tr:first-child .file-link"), "enter")
     expect tab.has_text(css("dialog"), said)
   }
+}
+
+test "each long list in a file's details starts with twelve, and grows by itself" {
+  scenes = List.filled_by(50, at => "s{at + 1}.scene")
+  tab = open_saved(Sources {
+    files: "boot.scene 1\nrock.png 900\n{scenes.map(scene => "{scene} 2").join("\n")}",
+    references: scenes.map(scene => "{scene} -> rock.png").join("\n"),
+    shipped: "boot.scene",
+  })
+
+  open_details(tab, "rock.png")
+  expect tab.is_visible(
+    "50 clusters hold this file. It joins the queue when just one of them is left."
+  )
+  for shown in [12, 48] {
+    expect listed(tab, "Used by").size == shown and listed(tab, "Held by").size == 12
+    tab.click(css("[aria-label='Used by'] button", text: "Show more of the 50"))
+  }
+
+  expect listed(tab, "Used by").size == 50 and listed(tab, "Held by").size == 12
+}
+
+test "a keep and a deletion can each be taken back from the details of a file that they cover" {
+  tab = open_saved(Sources {
+    files: "boot.scene 1\nold.scene 100\nrock.png 50",
+    references: "old.scene -> rock.png",
+    shipped: "boot.scene",
+  })
+
+  tab.click("Keep cluster")
+  expect tab.is_visible("Kept old.scene, and all that it uses.")
+  expect tab.is_visible("Every file is in the game or kept, so there's nothing to remove.")
+  open_details(tab, "rock.png")
+  tab.click("Stop keeping old.scene")
+  expect tab.is_visible("Stopped keeping old.scene.")
+
+  tab.click("Go to its cluster")
+  tab.click("Delete cluster")
+  open_details(tab, "rock.png")
+  tab.click("Take off the removal list")
+  expect tab.is_visible("Took 1 file off the removal list.")
+  tab.click("Go to its cluster")
+  expect queue(tab) == ["rock.png 50 B"] and tab.texts(css(".entry .badge")) == ["Newly orphaned"]
+  expect removal_list(tab) == ["old.scene"]
 }
