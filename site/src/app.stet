@@ -3,15 +3,18 @@ import widgets/dialog
 import widgets/tabs
 import widgets/toasts
 import widgets/tooltips
+import ./carrying
 import ./cleanup
+import ./history
 import ./input/reading
 import ./keys
 import ./navigation { Screen }
+import ./saved
 import ./views/editor { Editor }
 import ./views/files { AllFiles }
 import ./views/help { Help }
 import ./views/inspector { Inspector }
-import ./views/notices { LostData, Notices }
+import ./views/notices { Damage, Notices }
 import ./views/queue { Queue }
 import ./views/removals { Removals }
 import ./views/space { Space }
@@ -24,13 +27,15 @@ claim before cleanup.delete(files) {
 }
 
 // No build forgets the deletion of a file that's no longer listed without a yes.
-claim before cleanup.use_sources(pasted) {
+claim before carrying.use_sources(pasted) {
   dialog.confirm returned true
-    or if cleanup.unlisted_deletions(reading.read(pasted).project) returns lost { lost.is_empty() }
+    or if carrying.unlisted_deletions(reading.read(pasted).project) returns unlisted {
+      unlisted.is_empty()
+    }
 }
 
 view Page() {
-  <div class="app" on.keydown={if not cleanup.is_loading { keys.press(event) }}>
+  <div class="app" on.keydown={if not saved.is_loading { keys.press(event) }}>
     <header class="top-bar">
       <h1><Icon name={icons.package_x}/>"Delete This Unused Asset"</h1>
       <tabs.Tabs
@@ -45,7 +50,7 @@ view Page() {
       <Tools/>
     </header>
     <main>
-      if cleanup.is_loading {
+      if saved.is_loading {
         <p class="muted">"Opening your project…"</p>
       } else {
         <CurrentScreen/>
@@ -60,7 +65,7 @@ view Page() {
 }
 
 view CurrentScreen() {
-  <LostData/>
+  <Damage/>
   if navigation.screen != :project {
     <Notices/>
     <Space/>
@@ -82,7 +87,7 @@ view Tools() {
       class="ghost icon"
       aria-label="Undo"
       data-tip="Undo"
-      disabled={not cleanup.can_undo}
+      disabled={not history.can_undo}
       on.click={cleanup.step_back()}
     >
       <Icon name={icons.undo_2}/>
@@ -91,7 +96,7 @@ view Tools() {
       class="ghost icon"
       aria-label="Redo"
       data-tip="Redo"
-      disabled={not cleanup.can_redo}
+      disabled={not history.can_redo}
       on.click={cleanup.step_forward()}
     >
       <Icon name={icons.redo_2}/>

@@ -1,147 +1,40 @@
-// The page's state: the project, what's been decided about it, and which cluster is open.
-import storage
-import extra/undo
+// The project that the saved lists describe, deciding about its files, and which cluster is open.
+import ./history { Snapshot }
 import ./input/endings
-import ./input/file_list
 import ./input/folders
 import ./input/reading
-import ./input/sources { Sources }
-import ./rules/decisions { Decisions, Moves }
+import ./rules/decisions { Decisions }
 import ./rules/doubts as doubting
 import ./rules/paths
 import ./rules/project { Project }
 import ./rules/review { Review }
 import ./rules/sweep { Sweep }
-import ./sample/sample
+import ./saved
 
-// Each step is a copy of all the decisions, which may name tens of thousands of files.
-const undo_steps = 200
-
-// Undo also goes back to the cluster that was open.
-type Snapshot { decisions: Decisions, place: Size }
-
-type Origin = saved | unreadable | sample
-
-// A browser that has lost the file with the lists refuses to read them, and that stands even once
-// they're forgotten. One that refuses the decisions too may just allow the page no storage.
-table origin_of(
-  is_damaged: Bool,
-  is_read: Bool,
-  is_refused: Bool,
-  is_all_refused: Bool,
-  is_forgotten: Bool,
-) -> Origin {
-  true | _    | _    | _     | _     => :unreadable
-  _    | true | _    | _     | _     => :saved
-  _    | _    | true | false | false => :unreadable
-  _    | _    | _    | _     | _     => :sample
-}
-
-// A real project's lists are too large for a slot, so each of these is a collection of one record.
-const record = "current"
-live saved_sources = storage.records<Sources>("sources", on.outside_change: @history.clear())
-live saved_decisions = storage.records<Decisions>("decisions", on.outside_change: @history.clear())
-
-var has_forgotten = false
 var chosen_place: Size = 0
-var history = undo.History<Snapshot>.new(max_steps: undo_steps)
 
-pub live is_loading = @saved_sources.is_loading or @saved_decisions.is_loading
-
-live origin = origin_of(
-  @saved_sources.unreadable.has(record),
-  @saved_sources.all.has(record),
-  @saved_sources.is_unavailable,
-  @saved_decisions.is_unavailable,
-  @has_forgotten,
-)
-
-pub live is_sample = @origin == :sample
-pub live are_lists_unreadable = @origin == :unreadable
-
-// Lists that can't be read count as empty ones, which give no queue.
-pub live sources = if @are_lists_unreadable {
-  Sources {}
-} else {
-  @saved_sources.all.get(record) else sample.lanternfall
-}
-
-live recorded = @saved_decisions.all.get(record) else Decisions {}
-pub live are_decisions_unreadable = @saved_decisions.unreadable.has(record)
-
-live parsed = reading.read(@sources)
-live listed_endings = endings.listed_in(@sources.endings)
+live parsed = reading.read(saved.sources)
+live listed_endings = endings.listed_in(saved.sources.endings)
 pub live project = @parsed.project
 pub live problems = @parsed.problems
 pub live has_errors = @parsed.has_errors()
 pub live doubts = doubting.find(@project)
-pub live review = Review(@project, @recorded)
+pub live review = Review(@project, saved.decisions)
 
-// What's recorded may be from a version of the page that read the lists differently. A deletion
-// that's refused now is left out, or a later change could bring it back.
+// The decisions that are in force, which each new one starts from. What's saved may be from a
+// version of the page that read the lists differently, so a deletion that's refused now is left
+// out, or a later change could bring it back.
 pub live decisions = Decisions {
-  kept: @recorded.kept,
+  kept: saved.decisions.kept,
   deleted: paths_of(@review.removals, @project),
-}
-
-// What newer lists start from. Lists with an error are only partly read, so they can't say which
-// deletions to leave out.
-pub live carried = if @is_sample {
-  Decisions {}
-} else if @are_lists_unreadable or @has_errors {
-  @recorded
-} else {
-  @decisions
 }
 
 pub live place: Size = min(@chosen_place, max(@review.queue.size - 1, 0))
 pub live open_cluster = @review.queue.get(@place)
-pub live can_undo = @history.can_undo()
-pub live can_redo = @history.can_redo()
-
-// Saved lists are read afresh, which may give a decided file another path than it was saved under.
-task update_older_paths {
-  run while not @is_loading
-
-  updated = file_list.as_read_now(@recorded, @project)
-  if updated != @recorded { @saved_decisions.set(record, updated) }
-}
-
-// The deletions that a build of this project would forget.
-pub fn unlisted_deletions(newer: Project) -> List<Text> {
-  claim result.is_empty() == every path in @carried.deleted { newer.lists(path) }
-
-  unlisted = @carried.unlisted_deletions(newer)
-  prove unlisted.is_empty() or (@carried.deleted.has(unlisted[0]) and not newer.lists(unlisted[0]))
-  unlisted
-}
-
-// Decisions carry over.
-pub fn use_sources(pasted: Sources) -> Moves {
-  proved require not reading.read(pasted).has_errors()
-
-  // Saved lists that can't be read are no reason to start from fewer decisions.
-  claim before Decisions.carry_over(start, _) {
-    if old @saved_sources.unreadable.has(record) { start == old @recorded }
-  }
-
-  if pasted == @sources { return Moves {} }
-
-  // A build decides nothing, so it mustn't hide that this project's decisions were lost.
-  are_lost = @are_decisions_unreadable and not @is_sample
-  var next = copy @carried
-  @saved_sources.set(record, pasted)
-  moves = next.carry_over(@project)
-  if not are_lost { @saved_decisions.set(record, next) }
-  @history.clear()
-  moves
-}
 
 pub fn return_to_sample() {
-  @saved_sources.remove(record)
-  @saved_decisions.remove(record)
-  @has_forgotten = true
-  @history.clear()
+  saved.forget()
+  history.clear()
   @chosen_place = 0
 }
 
@@ -202,6 +95,7 @@ pub fn delete(files: [Size]) {
   decide(with_deleted(@decisions, @project, @review.removals, files))
 }
 
+// This loop is outside `delete` so that its proof needn't read the page's state.
 fn with_deleted(
   earlier: Decisions,
   project: Project,
@@ -237,25 +131,23 @@ fn decide(take next: Decisions) {
   lead = @open_cluster?.lead
   next.drop_refused(@project)
   if next == @decisions { return }
-  @history.record(snapshot())
-  @saved_decisions.set(record, next)
+  history.record(snapshot())
+  saved.set_decisions(next)
   if lead is some(file) and @review.places[file] is some(moved_to) { @chosen_place = moved_to }
 }
 
 pub fn step_back() {
-  var wanted = snapshot()
-  if @history.undo(edit wanted) { return_to(wanted) }
+  if history.step_back(snapshot()) is some(wanted) { return_to(wanted) }
 }
 
 pub fn step_forward() {
-  var wanted = snapshot()
-  if @history.redo(edit wanted) { return_to(wanted) }
+  if history.step_forward(snapshot()) is some(wanted) { return_to(wanted) }
 }
 
 fn snapshot() -> Snapshot { Snapshot { decisions: @decisions, place: @place } }
 
 fn return_to(wanted: Snapshot) {
-  @saved_decisions.set(record, wanted.decisions)
+  saved.set_decisions(wanted.decisions)
   @chosen_place = wanted.place
 }
 

@@ -3,10 +3,12 @@
 import router
 import widgets/dialog
 import widgets/toasts
+import ./carrying
 import ./cleanup
 import ./input/reading
 import ./input/sources { Part, Problem, Sources }
 import ./navigation
+import ./saved
 import ./words
 
 pub var draft = Sources {}
@@ -19,19 +21,19 @@ var refusal: List<Problem>? = none
 
 pub live is_changed = @draft != @original
 
-// Saved lists that can't be read have a notice of their own, and no line to mend.
-pub live problems = @refusal else if cleanup.are_lists_unreadable { [] } else { cleanup.problems }
+// Damaged lists have a notice of their own, and no line to mend.
+pub live problems = @refusal else if saved.are_lists_damaged { [] } else { cleanup.problems }
 pub live is_refused = @problems.any(problem => problem.severity == :error)
 
 // A list that hasn't been edited here follows another tab's changes, so a build won't undo them.
 task follow_the_project {
-  restart on cleanup.sources
+  restart on saved.sources
 
   for part in Part.all {
-    if @draft.text(part) == @original.text(part) { write(part, cleanup.sources.text(part)) }
+    if @draft.text(part) == @original.text(part) { write(part, saved.sources.text(part)) }
   }
 
-  @original = cleanup.sources
+  @original = saved.sources
 }
 
 task guard_the_draft {
@@ -43,7 +45,7 @@ task guard_the_draft {
 pub fn write(part: Part, text: Str) { @draft.text(part) = text }
 
 pub fn discard() {
-  @draft = cleanup.sources
+  @draft = saved.sources
   @refusal = none
 }
 
@@ -73,18 +75,18 @@ pub action build_queue() {
   }
 
   @refusal = none
-  unlisted = cleanup.unlisted_deletions(checked.project)
+  unlisted = carrying.unlisted_deletions(checked.project)
   if not unlisted.is_empty() {
     // Another tab could change the lists or delete more while the question is open.
     asked_about = copy @draft
     if not await confirm_forgetting(unlisted.size) { return }
-    if @draft != asked_about or cleanup.unlisted_deletions(checked.project) != unlisted {
+    if @draft != asked_about or carrying.unlisted_deletions(checked.project) != unlisted {
       toasts.show("The project changed while you were being asked. Build it again.", kind: :warning)
       return
     }
   }
 
-  moves = cleanup.use_sources(@draft)
+  moves = carrying.use_sources(@draft)
   navigation.show_cluster(0)
   if moves.joined > 0 {
     toasts.show(

@@ -11,8 +11,9 @@ pub table Screen | title: Str {
 var chosen_screen = Screen.queue
 pub var is_help_open = false
 
-// An earlier version of the page may have saved lists that this one can't read. A queue that's made
-// from the rest of them could have files that are in use, so they have to be mended first.
+// An earlier version of the page may have saved lists in which this one finds an error. A queue
+// that's made from the rest of them could have files that are in use, so they have to be mended
+// first.
 pub live screen: Screen = if cleanup.has_errors { :project } else { @chosen_screen }
 
 // This is a path, since a file's position changes when the project does.

@@ -1,8 +1,7 @@
 // Reads the file list, which has a path and a size on each line.
 import settings
-import ../rules/decisions { Decisions }
 import ../rules/paths
-import ../rules/project { Asset, Project, have_usable_paths }
+import ../rules/project { Asset, have_usable_paths }
 import ./sources { Line, Problem, all_lines_of, is_quoted, lines_of, looks_like_comment, unquote }
 
 const separators = ascii_set(" \t,")
@@ -197,23 +196,4 @@ fn asset_of(field: Str, bytes: Size) -> Asset? {
   path = written_path(field)
   if path.is_empty() or path.bytes.any(byte => byte < ' ') { return none }
   Asset { path: paths.tidy(path), bytes }
-}
-
-// An earlier version of the page took "12"" vinyl.png" for a path, with all its quotes, and saved
-// decisions under that.
-pub fn as_read_now(saved: Decisions, project: Project) -> Decisions {
-  claim every asset in project.assets {
-    if saved.kept.has(asset.path) { result.kept.has(asset.path) }
-  }
-
-  Decisions { kept: unquoted(saved.kept, project), deleted: unquoted(saved.deleted, project) }
-}
-
-fn unquoted(saved: Set<Text>, project: Project) -> Set<Text> {
-  if not saved.keys().any(path => path.contains(`""`)) { return saved }
-  listed = Set.of(project.assets.map(asset => asset.path))
-  Set.of(saved.keys().map(path => {
-    meant = paths.tidy(unquote(path))
-    if listed.has(meant) and not listed.has(path) { meant } else { path }
-  }))
 }

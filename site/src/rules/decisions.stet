@@ -80,8 +80,9 @@ fn sidecars_to_join(deleted: Set<Text>, project: Project) -> List<Text> {
 // stays, in case its file comes back.
 fn respell(kept: Set<Text>, listed: [Text]) -> Set<Text> {
   exact = Set.of(listed)
-  lost_keys = Set.of(kept.keys().filter(path => not exact.has(path)).map(path => paths.key(path)))
-  found = listed.filter(path => lost_keys.has(paths.key(path)))
+  unlisted_keys =
+    Set.of(kept.keys().filter(path => not exact.has(path)).map(path => paths.key(path)))
+  found = listed.filter(path => unlisted_keys.has(paths.key(path)))
   found_keys = Set.of(found.map(path => paths.key(path)))
   unmoved = kept.keys().filter(path => exact.has(path) or not found_keys.has(paths.key(path)))
   Set.of(unmoved + found)

@@ -1,4 +1,4 @@
-// What the page does when the saved lists can't be read.
+// What the page does when the saved lists are damaged.
 import json
 import test_tabs { BrowserTab, css, open_tab }
 import ../input/sources { Sources }
@@ -58,7 +58,7 @@ test "lists that were cut short are pointed out, and the decisions carry over to
   }
 }
 
-test "a project whose lists can't be read can be forgotten, and a first visit has no notice" {
+test "a project whose lists are damaged can be forgotten, and a first visit has no notice" {
   expect not open_tab("/").is_visible(notice)
   tab = with_lists_cut_short()
   tab.click("Forget this project")
@@ -94,7 +94,7 @@ test "however the lists are damaged, and whenever, nothing but forgetting them e
   expect queue(tab) == ["c.png 9 B"] and steps(tab) == ["1 old.png"]
 }
 
-test "if the decisions can't be read either, that's still said after a build" {
+test "if the decisions are damaged too, that's still said after a build" {
   tab = with_lists_cut_short()
   tab.store_file("decisions/current", "null".bytes)
   tab.reload()

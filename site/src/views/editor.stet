@@ -5,6 +5,7 @@ import extra/code_view { CodeField }
 import ../cleanup
 import ../editing
 import ../input/sources { Part, Problem }
+import ../saved
 import ../words
 
 // One mistake may be repeated on thousands of lines, so a list of problems starts with this many.
@@ -45,7 +46,7 @@ pub view Editor() {
         <p>"It stays in this browser. When you paste in newer lists, your decisions carry over."</p>
       </hgroup>
       <div class="row end">
-        if not cleanup.is_sample {
+        if not saved.is_sample {
           <button class="ghost" on.click={editing.forget_project()}>"Forget this project"</button>
         }
         <button class="ghost" disabled={not editing.is_changed} on.click={editing.discard()}>

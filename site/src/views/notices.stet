@@ -2,15 +2,16 @@
 import ../cleanup
 import ../editing
 import ../navigation
+import ../saved
 
-pub view LostData() {
-  if cleanup.are_lists_unreadable {
+pub view Damage() {
+  if saved.are_lists_damaged {
     <p class="alert warning" role="alert">
       "Your saved lists couldn't be read. Paste them in again, and your decisions will carry over."
     </p>
   }
 
-  if cleanup.are_decisions_unreadable {
+  if saved.are_decisions_damaged {
     <p class="alert warning" role="alert">
       "Your saved decisions couldn't be read, so files that you kept may be in the queue again."
     </p>
@@ -22,7 +23,7 @@ pub view Notices() {
     <Notice button="Back to the lists" on.press={navigation.show(:project)}>
       "Your changes to the lists aren't in this queue yet."
     </Notice>
-  } else if cleanup.is_sample {
+  } else if saved.is_sample {
     <Notice button="Paste in your own project" on.press={editing.start_own_project()}>
       "This is Lanternfall, a made-up game with years of leftovers. "
       "Keep or delete each cluster to build a removal list."

@@ -82,7 +82,7 @@ test "decisions that were saved under a name's doubled quotes still hold" {
   expect queue(tab) == [`a"b 5 B`] and removal_list(tab) == [`7" single.png`]
 }
 
-test "saved lists that can't be read give no queue until they're mended" {
+test "saved lists that have an error give no queue until they're mended" {
   tab = open_saved(Sources { ..one_in_use, references: "main.scene rock.png" }, deleted: [
     "old.png",
   ])
