@@ -1,7 +1,7 @@
 import ./outcomes { complaints }
 import ./sources { Sources }
 
-fn entries(pasted: Str) -> List<(Text, Size)> {
+fn files_in(pasted: Str) -> List<(Text, Size)> {
   var problems = List<Problem>()
   assets = read(pasted, edit problems)
   expect problems.is_empty()
@@ -22,25 +22,25 @@ test "a size can come first or last, in bytes or with a unit" {
     "2400000\t./art/old rock.png",
     "2.4 mb art/old rock.png",
   )
-  expect entries(line) == [("art/old rock.png", 2_400_000)]
+  expect files_in(line) == [("art/old rock.png", 2_400_000)]
 }
 
 test "numbers and letters in a name aren't taken for its size" {
-  expect entries("take 2 300\nempty 0") == [("take 2", 300), ("empty", 0)]
-  expect entries("300 take 2\n1 KiB\ta.png") == [("take 2", 300), ("a.png", 1024)]
-  expect entries("300\tb side.ogg") == [("b side.ogg", 300)]
+  expect files_in("take 2 300\nempty 0") == [("take 2", 300), ("empty", 0)]
+  expect files_in("300 take 2\n1 KiB\ta.png") == [("take 2", 300), ("a.png", 1024)]
+  expect files_in("300\tb side.ogg") == [("b side.ogg", 300)]
 }
 
 test "a list whose sizes all have a unit needs no tabs" {
-  expect entries("1 B boot.scene\n2.4 MB old.png") == [("boot.scene", 1), ("old.png", 2_400_000)]
+  expect files_in("1 B boot.scene\n2.4 MB old.png") == [("boot.scene", 1), ("old.png", 2_400_000)]
 }
 
 test "only a path that's just total, after its size, is taken for one" {
   total = each("28 total", "28\ttotal", "28 B\ttotal", `"28","total"`)
   expect complaints(all_shipped("1 a.png\n{total}")) == ["warning in files 2"]
   expect complaints(all_shipped("28 total\n1 ./total")) == ["warning in files 1"]
-  expect entries("1 ./total\n2 Total\n3 a/total\n4 total 2").size == 4
-  expect entries("total 28\na.png 1") == [("total", 28), ("a.png", 1)]
+  expect files_in("1 ./total\n2 Total\n3 a/total\n4 total 2").size == 4
+  expect files_in("total 28\na.png 1") == [("total", 28), ("a.png", 1)]
 }
 
 test "one bare size anywhere means that a unit needs a tab after it" {
@@ -58,8 +58,8 @@ test "a line that can only be read one way needs no tab" {
     ("300 b", "b", 300),
     ("300 ./b side.ogg", "b side.ogg", 300),
   )
-  expect entries("1 a.png\n{line}") == [("a.png", 1), (path, Size(bytes))]
-  expect entries("a.png 1\n300 b side.ogg 2") == [("a.png", 1), ("300 b side.ogg", 2)]
+  expect files_in("1 a.png\n{line}") == [("a.png", 1), (path, Size(bytes))]
+  expect files_in("a.png 1\n300 b side.ogg 2") == [("a.png", 1), ("300 b side.ogg", 2)]
 }
 
 test "a line that can't be read is an error" {
@@ -87,14 +87,14 @@ const words: List<Text> = ["a", "2", "300", "b", "MB", "1,024", "é", "#x", "-",
 
 type Word = Int where 0 <= it < words.size
 type Name = List<Word> where 1 <= it.size <= 3
-type Entry { folder: Name?, name: Name, bytes: u32 }
-type Layout = find | spaces | tab | csv
+type Drawn { folder: Name?, name: Name, bytes: u32 }
+type Writer = find | spaces | tab | csv
 
 fn spell(name: Name) -> Text { name.map(at => words[at]).join(" ") }
 
 test "a list reads back as it was written, though its names look like sizes" (
-  drawn: List<Entry>,
-  layout: Layout,
+  drawn: List<Drawn>,
+  writer: Writer,
 ) {
   var expected = List<(Text, Size)>(), pasted = ""
   for entry in drawn {
@@ -102,7 +102,7 @@ test "a list reads back as it was written, though its names look like sizes" (
     (path, bytes) = ("{folder}{spell(entry.name)}", Size(entry.bytes))
     if expected.any(it => it.0 == path) { continue }
     expected.push((path, bytes))
-    pasted.add(match layout {
+    pasted.add(match writer {
       :find => "{bytes}\t./{path}\n"
       :spaces => "{path}   {bytes}\n"
       :tab => "{path}\t{bytes} B\r\n"
@@ -110,7 +110,7 @@ test "a list reads back as it was written, though its names look like sizes" (
     })
   }
 
-  expect entries(pasted) == expected
+  expect files_in(pasted) == expected
 }
 
 const first_words: List<Text> = ["a", "2", "b", "k", "MB", "KiB", "PB", "total", "Total", "bytes"]
