@@ -3,7 +3,6 @@ import unicode
 import ../rules/paths
 import ../rules/project { Asset }
 import ../rules/wildcards { Wildcard, fits }
-import ./sources { looks_like_comment }
 
 const word_breaks = ascii_set(" \t\"/\\")
 const wildcard_marks = ascii_set("*?")
@@ -18,8 +17,6 @@ pub type Catalog {
   // For each word that's before a comma in some path, the most commas from there to a path's end.
   commas_after: Map<Text, Size>,
   most_commas: Size,
-  // The first file or folder at the top whose name looks like a comment.
-  pub readonly comment_like_name: Text?,
 }
   claim is_index(@by_key, @keys) and is_in_order(@in_order, @keys)
   claim every key in @keys { paths.has_folders_of(@folder_keys, key) }
@@ -42,8 +39,6 @@ spec fn is_in_order(files: [Size], keys: [Text]) -> Bool {
 pub fn Catalog.new(assets: [Asset]) -> Catalog {
   claim result.keys.size == assets.size
   claim every file, asset in assets { result.keys[file] == paths.key(asset.path) }
-  claim (result.comment_like_name is not none)
-    == any asset in assets { looks_like_comment(top_name(asset.path)) }
 
   keys = assets.map(asset => paths.key(asset.path))
   var by_key = Map<Text, List<Size>>()
@@ -57,20 +52,8 @@ pub fn Catalog.new(assets: [Asset]) -> Catalog {
   in_order.sort_with((one, other) => keys[one] < keys[other])
   commas_after = count_commas(keys)
   most_commas = commas_after.values().max() else 0
-  comment_like_name = assets.map(asset => top_name(asset.path)).first_where(looks_like_comment)
-  Catalog {
-    folder_keys: paths.folders_of(keys),
-    keys,
-    by_key,
-    in_order,
-    commas_after,
-    most_commas,
-    comment_like_name: comment_like_name.map(name => Text(name)),
-  }
+  Catalog { folder_keys: paths.folders_of(keys), keys, by_key, in_order, commas_after, most_commas }
 }
-
-// It's trimmed, as it would be on a line of its own.
-pub fn top_name(path: Str) -> Str { path.trim_prefix("/").cut('/').0.trim() }
 
 fn count_commas(keys: [Text]) -> Map<Text, Size> {
   var counts = Map<Text, Size>()

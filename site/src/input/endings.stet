@@ -3,7 +3,8 @@ import unicode
 import ../rules/links { Links }
 import ../rules/sidecars { Sidecars }
 import ./catalog { Catalog, is_inside }
-import ./sources { Problem, has_error, lines_of, unquote }
+import ./comments { ending_lines }
+import ./sources { Problem, has_error, unquote }
 
 const refused_marks = ascii_set("/\\ \t*?")
 
@@ -40,7 +41,7 @@ pub fn read(pasted: Str, catalog: Catalog, edit problems: List<Problem>) -> Side
   claim has_error(problems) or are_all_readable(pasted)
   claim (old problems).is_prefix_of(problems)
 
-  for line in lines_of(:endings, pasted) {
+  for line in ending_lines(pasted) {
     ending = ending_of(line.text) else {
       problems.push(
         line.error("Write one ending, as in “.meta”, with no slash, space or wildcard.")
@@ -59,19 +60,19 @@ pub fn read(pasted: Str, catalog: Catalog, edit problems: List<Problem>) -> Side
 }
 
 pub spec fn are_all_readable(pasted: Str) -> Bool {
-  every line in lines_of(:endings, pasted) { ending_of(line.text) is not none }
+  every line in ending_lines(pasted) { ending_of(line.text) is not none }
 }
 
 pub fn listed_in(pasted: Str) -> List<Text> {
-  claim every line in lines_of(:endings, pasted) {
+  claim every line in ending_lines(pasted) {
     if ending_of(line.text) is some(ending) { result.has(ending) }
   }
 
   claim every ending in result {
-    is_plain(ending) and any line in lines_of(:endings, pasted) { ending_of(line.text) == ending }
+    is_plain(ending) and any line in ending_lines(pasted) { ending_of(line.text) == ending }
   }
 
-  Set.of(lines_of(:endings, pasted).filter_map(line => ending_of(line.text))).keys()
+  Set.of(ending_lines(pasted).filter_map(line => ending_of(line.text))).keys()
 }
 
 spec fn is_plain(ending: Text) -> Bool { ending != "" and not ending.has('/') }

@@ -1,8 +1,9 @@
 // Reads the file list, which has a path and a size on each line.
 import ../rules/paths
 import ../rules/project { Asset, have_usable_paths }
+import ./comments
 import ./entries { Entry }
-import ./sources { Line, Problem, all_lines_of, lines_of, looks_like_comment }
+import ./sources { Line, Problem }
 
 // Sizes up to a petabyte can be added up for any list that a browser could hold.
 const max_total_bytes = 1_000_000_000_000_000
@@ -12,15 +13,12 @@ pub fn read(pasted: Str, edit problems: List<Problem>) -> List<Asset> {
 
   // Each line gives a file, or else is pointed out.
   claim result.size + problems.size
-    == (old problems).size + lines_of(:files, pasted).size + file_like_comments(pasted).size
+    == (old problems).size
+      + comments.file_lines(pasted).size
+      + comments.file_like_errors(pasted).size
 
-  for line in file_like_comments(pasted) {
-    problems.push(
-      line.error("This could be a file or a comment. Put ./ before it, or take it out.")
-    )
-  }
-
-  found = entries.split_all(lines_of(:files, pasted))
+  problems.append(comments.file_like_errors(pasted))
+  found = entries.split_all(comments.file_lines(pasted))
   layout = Layout(found)
   var listing = Listing { folders: paths.folders_of(found.filter_map(entry => entry.asset?.path)) }
   for entry in found {
@@ -29,11 +27,6 @@ pub fn read(pasted: Str, edit problems: List<Problem>) -> List<Asset> {
   }
 
   listing.assets
-}
-
-fn file_like_comments(pasted: Str) -> List<Line> {
-  all_lines_of(:files, pasted)
-    .filter(line => looks_like_comment(line.text) and entries.ends_with_size(line.text))
 }
 
 // How the list as a whole is written, which decides whether a line could be read in two ways.

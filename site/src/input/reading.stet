@@ -3,13 +3,14 @@ import ../rules/links { Links }
 import ../rules/paths
 import ../rules/patterns { Pattern }
 import ../rules/project { Asset, Project }
-import ./catalog { Catalog, covers, top_name }
+import ./catalog { Catalog, covers }
+import ./comments { Comments, looks_like_comment, top_name }
 import ./endings
 import ./file_list
 import ./references { Found }
-import ./sources { Line, Part, Problem, Sources, has_error, lines_of, looks_like_comment, unquote }
+import ./sources { Line, Part, Problem, Sources, has_error, unquote }
 
-pub data Reading { project: Project, catalog: Catalog, problems: List<Problem> }
+pub data Reading { project: Project, catalog: Catalog, comments: Comments, problems: List<Problem> }
 
 pub fn Reading.has_errors(self) -> Bool { @problems.any(problem => problem.severity == :error) }
 
@@ -32,18 +33,17 @@ spec fn loses_no_reference(lines: [Line], keys: [Text], project: Project) -> Boo
 
 pub fn read(pasted: Sources) -> Reading {
   // The lines below leave out comments, unless a listed name at the top looks like one.
-  spec name = result.catalog.comment_like_name
-  claim (name is not none)
+  claim (result.comments.clashing_name is not none)
     == any asset in result.project.assets { looks_like_comment(top_name(asset.path)) }
 
   // No shipped file is lost, and a slip that would leave the game unprotected is an error.
-  claim every line in lines_of(:shipped, pasted.shipped, name) {
+  claim every line in result.comments.lines_of(:shipped, pasted.shipped) {
     every asset in result.project.assets {
       if covers(paths.key(unquote(line.text)), paths.key(asset.path)) { asset.is_shipped }
     }
   }
 
-  claim every line in lines_of(:shipped, pasted.shipped, name) {
+  claim every line in result.comments.lines_of(:shipped, pasted.shipped) {
     result.has_errors() or any asset in result.project.assets {
       covers(paths.key(unquote(line.text)), paths.key(asset.path))
     }
@@ -54,19 +54,23 @@ pub fn read(pasted: Sources) -> Reading {
   spec keys = result.project.assets.map(asset => paths.key(asset.path))
   claim result.catalog.keys == keys
   claim result.has_errors()
-    or loses_no_reference(lines_of(:references, pasted.references, name), keys, result.project)
+    or loses_no_reference(
+      result.comments.lines_of(:references, pasted.references),
+      keys,
+      result.project,
+    )
 
   // A line that looks like the rest of the one above is never taken for a new reference.
   claim result.has_errors()
-    or references.are_laid_out_alike(lines_of(:references, pasted.references, name))
+    or references.are_laid_out_alike(result.comments.lines_of(:references, pasted.references))
 
   // Each sidecar belongs to just the files and folders that its path says, and no ending is lost.
   claim endings.are_found_by(endings.listed_in(pasted.endings), keys, result.project.sidecars)
   claim result.has_errors() or endings.are_all_readable(pasted.endings)
 
   // No pattern is lost.
-  claim result.project.patterns.size == lines_of(:patterns, pasted.patterns, name).size
-  claim every at, line in lines_of(:patterns, pasted.patterns, name) {
+  claim result.project.patterns.size == result.comments.lines_of(:patterns, pasted.patterns).size
+  claim every at, line in result.comments.lines_of(:patterns, pasted.patterns) {
     if read_pattern(line.text) returns pattern { result.project.patterns[at] == pattern }
   }
 
@@ -75,7 +79,8 @@ pub fn read(pasted: Sources) -> Reading {
   if assets.is_empty() { problems.push(missing(:files, "List at least one file.")) }
 
   catalog = Catalog(assets)
-  reference_lines = lines_of(:references, pasted.references, catalog.comment_like_name)
+  comments = Comments(assets)
+  reference_lines = comments.lines_of(:references, pasted.references)
   found = references.read(reference_lines, catalog, edit problems)
   if pasted.references.is_blank() and not assets.is_empty() {
     message = "With no references, every file that isn't named as shipped looks unused."
@@ -83,14 +88,14 @@ pub fn read(pasted: Sources) -> Reading {
   }
 
   sidecars = endings.read(pasted.endings, catalog, edit problems)
-  shipped_lines = lines_of(:shipped, pasted.shipped, catalog.comment_like_name)
+  shipped_lines = comments.lines_of(:shipped, pasted.shipped)
   shipped = read_shipped(shipped_lines, catalog, edit problems)
   mark_shipped(edit assets, shipped)
   mark_shipped(edit assets, found.from_outside)
   prove has_error(problems) or assets[shipped[0]].is_shipped
 
   links = Links(assets.size, found.between.keys())
-  pattern_lines = lines_of(:patterns, pasted.patterns, catalog.comment_like_name)
+  pattern_lines = comments.lines_of(:patterns, pasted.patterns)
   project = Project(assets, links, sidecars, pattern_lines.map(line => read_pattern(line.text)))
   prove has_error(problems) or loses_no_reference(reference_lines, catalog.keys, project) by {
     if not has_error(problems) { found_is_kept(reference_lines, catalog.keys, found, project) }
@@ -101,7 +106,7 @@ pub fn read(pasted: Sources) -> Reading {
   }
 
   problems.append(idle_patterns(pattern_lines, project))
-  Reading { project, catalog, problems }
+  Reading { project, catalog, comments, problems }
 }
 
 proof fn found_is_kept(lines: [Line], keys: [Text], found: Found, project: Project) {

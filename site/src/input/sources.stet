@@ -33,53 +33,19 @@ pub spec fn has_error(problems: [Problem]) -> Bool {
   any problem in problems { problem.severity == :error }
 }
 
-// The text is trimmed, so `is_indented` says whether it started with a space or a tab. If it looks
-// like a comment, `read_for` has the listed name that stops it from being one.
-pub data Line { part: Part, number: Size, text: Str, is_indented: Bool, read_for: Str? = none }
+// The text is trimmed, so `is_indented` says whether it started with a space or a tab. `error_note`
+// is added to any error on the line.
+pub data Line { part: Part, number: Size, text: Str, is_indented: Bool, error_note: Text = "" }
 
 pub fn Line.error(self, message: Str) -> Problem {
-  var problem = Problem { part: @part, line: @number, severity: :error, message }
-  if @read_for is some(name) {
-    problem.message.add(" This list has no comments, since “{name}” is a name in the file list.")
-  }
-
-  problem
+  Problem { part: @part, line: @number, severity: :error, message: "{message}{@error_note}" }
 }
 
 pub fn Line.warning(self, message: Str) -> Problem {
   Problem { part: @part, line: @number, severity: :warning, message }
 }
 
-pub fn looks_like_comment(text: Str) -> Bool { text == "#" or text.starts_with("# ") }
-
-// Leaves out blank lines and comments. There are no comments if a line could start with a listed
-// name that looks like one.
-pub fn lines_of(part: Part, pasted: Str, comment_like_name: Str? = none) -> List<Line> {
-  claim result.map(line => line.text)
-    == pasted.trim_prefix("\u{feff}")
-      .lines()
-      .map(whole => whole.trim())
-      .filter(text => text != "")
-      .filter(text => comment_like_name is not none or not looks_like_comment(text))
-
-  var lines = List<Line>()
-  written = all_lines_of(part, pasted)
-  for at, line in written {
-    invariant lines.map(it => it.text) == written[..at]
-      .map(it => it.text)
-      .filter(text => comment_like_name is not none or not looks_like_comment(text))
-
-    if not looks_like_comment(line.text) {
-      lines.push(line)
-    } else if comment_like_name is not none {
-      lines.push(Line { ..line, read_for: comment_like_name })
-    }
-  }
-
-  lines
-}
-
-// Leaves out only blank lines.
+// Leaves out only blank lines. comments.stet says which of the rest are read.
 pub fn all_lines_of(part: Part, pasted: Str) -> List<Line> {
   claim result.map(line => line.text)
     == pasted.trim_prefix("\u{feff}").lines().map(whole => whole.trim()).filter(text => text != "")
@@ -111,6 +77,3 @@ pub fn after_quoted(text: Str) -> Str? {
     rest = after.strip_prefix(`"`) else return after
   }
 }
-
-expect lines_of(:files, "\u{feff}# note\r\n\r\n #a.png \r\n").map(it => (it.number, it.text))
-  == [(3, "#a.png")]
