@@ -1,9 +1,24 @@
-// Finds the names that a line of code could build, whichever language it's in.
+// Finds the names that a line of code could build, whichever language it's in. `names_in` does that
+// in three steps, which are shown here for this line:
+//
+//     open("maps/" + name + ".map", "r")
+//
+// 1. `strings_in` finds the three strings, and the code on each side of them.
+// 2. `role_after` follows that code, and gives each string its role. "maps/" is the first name.
+//    Only `+ name +` comes before ".map", so that's in the same name. A comma makes "r" a later
+//    name.
+// 3. `effect_of` says what each adds, from its role and its looks. "maps/" starts a name, with a
+//    star for the code on each side, and ".map" extends it to *maps/*.map*. "r" is a whole
+//    argument, so it names just the file r or the folder r/.
 
 const spaces = ascii_set(" ")
 const quotes = ascii_set("\"'`")
 pub const name_letters = ascii_set_where(c => c is 'a'..='z' | 'A'..='Z' | '0'..='9' | '_')
 const only_steps = ascii_set("./ ")
+
+// What may be on each side of a string that nothing is joined to, such as a bracket or a word.
+const before_alone = ascii_set_where(c => name_letters.has(c) or "([\{,=:?".has(c))
+const after_alone = ascii_set_where(c => name_letters.has(c) or ")]},:".has(c))
 
 // What may come between a string and the dot of a method, as in "a"?.let or "a"&.size.
 const before_method = ascii_set(" ?!&")
@@ -34,6 +49,19 @@ type Level {
   is_unclear: Bool = false,
 }
 
+// A string, and the code on each side of it, as far as the next string or the line's end. `after`
+// is none if the string is never closed.
+type Quoted { before: Str, text: Str, after: Str? }
+
+// A string that's `alone` is an item, a key or one side of a choice, with nothing joined to it. So
+// is an `argument`, which also comes after a comma or an equals sign, and ends that argument.
+type Place = argument | alone | joined
+
+// A `blank` string is a short one that's empty or only a step, such as "/" or "..".
+type Length = blank | one | two | longer
+
+type Effect = wide_name | exact_name | start_of_name | more_of_name | nothing
+
 // An apostrophe by itself may just be part of a name.
 pub fn is_code(written: Str) -> Bool {
   written.has('"') or written.has('`') or written.count("'") > 1
@@ -41,67 +69,85 @@ pub fn is_code(written: Str) -> Bool {
 
 // Each name has the strings that are joined to make it, with a star for the code round them.
 pub fn names_in(code: Str) -> List<Text> {
-  var names = List<Text>(), levels: List<Level> = [Level {}], rest = code
-  while rest.bytes.find_in(quotes) is some(at) {
-    before = rest[..at]
-    (quoted, closed) = rest[at + 1..].cut_text(rest[at..at + 1])
-    string = quoted.trim_prefix("res://").trim_prefix("./")
-
-    // A later quote that's never closed is an apostrophe in a comment.
-    after = closed else {
-      if names.is_empty() { names.push("{star_for(before)}{string}*") }
-      break
+  var names = List<Text>(), levels: List<Level> = [Level {}]
+  for string in strings_in(code) {
+    (role, is_unclear) = role_after(string.before, edit levels)
+    match effect_of(role, is_unclear, string.place(), string.length()) {
+      :wide_name => names.push("{star_for(string.before)}{string.text}{star_for(string.after)}")
+      :exact_name => names.append([string.text, "{string.text}/"])
+      :start_of_name => names.push("{string.text}*")
+      :more_of_name => names[names.size - 1].add("{string.text}{star_for(string.after)}")
+      :nothing => {}
     }
-
-    gap = star_for(after[..after.bytes.find_in(quotes) else after.size])
-    role = role_after(before, edit levels)
-    is_short_argument =
-      levels[levels.size - 1].is_unclear and string.size <= 2 and stands_alone(before, after)
-    match role {
-      :first_name | :later_name if is_short_argument => names.append(short_names(string))
-
-      // If the call joins its arguments, an earlier name's star stands for this one. With stars of
-      // its own, the "r" in open("maps/" + name, "r") would mark most of the project.
-      :later_name if is_whole_argument(before, after) => names.append([string, "{string}/"])
-      :first_name | :later_name => names.push("{star_for(before)}{string}{gap}")
-      :same_name => names[names.size - 1].add("{string}{gap}")
-      :rest_of_name | :inside_gap => {}
-    }
-
-    rest = after
   }
 
   names
 }
 
-fn star_for(code: Str) -> Str {
-  if code.is_blank() { "" } else { "*" }
+expect names_in(`open("maps/" + name + ".map", "r")`) == ["*maps/*.map*", "r", "r/"]
+
+table effect_of(role: Role, is_unclear: Bool, place: Place, length: Length) -> Effect {
+  :same_name                   | _    | _                   | _      => :more_of_name
+  :rest_of_name or :inside_gap | _    | _                   | _      => :nothing
+
+  // With stars, the "s" in "icons/{}.png".format("s") would mark most of the project. Two letters
+  // may still be the start of a name, as in "_".join(["fx", n]).
+  _                            | true | :argument or :alone | :blank => :nothing
+  _                            | true | :argument or :alone | :one   => :exact_name
+  _                            | true | :argument or :alone | :two   => :start_of_name
+
+  // If the call joins its arguments, an earlier name's star stands for this one. With stars of its
+  // own, the "r" in open("maps/" + name, "r") would mark most of the project.
+  :later_name                  | _    | :argument           | _      => :exact_name
+  _                            | _    | _                   | _      => :wide_name
 }
 
-fn is_whole_argument(before: Str, after: Str) -> Bool {
-  before.trim().bytes.last() is some(',' | '=') and after.trim().bytes.first() is some(',' | ')')
+// What follows a string that's never closed could be anything.
+fn star_for(code: Str?) -> Str {
+  if code is some(written) and written.is_blank() { "" } else { "*" }
 }
 
-// The string is an argument, an item, a key or one side of a choice, with nothing joined to it.
-fn stands_alone(before: Str, after: Str) -> Bool {
-  match (before.trim().bytes.last(), after.trim().bytes.first()) {
-    (some('\{'), some('}')) => false
-    (some(previous), some(next)) => (name_letters.has(previous) or "([\{,=:?".has(previous))
-      and (name_letters.has(next) or ")]},:".has(next))
-    else => false
+fn strings_in(code: Str) -> List<Quoted> {
+  var strings = List<Quoted>(), rest = code
+  while rest.bytes.find_in(quotes) is some(at) {
+    (quoted, closed) = rest[at + 1..].cut_text(rest[at..at + 1])
+    text = quoted.trim_prefix("res://").trim_prefix("./")
+
+    // A later quote that's never closed is an apostrophe in a comment.
+    following = closed else {
+      if strings.is_empty() {
+        strings.push(Quoted { before: rest[..at], text, after: none })
+      }
+
+      break
+    }
+
+    after = following[..following.bytes.find_in(quotes) else following.size]
+    strings.push(Quoted { before: rest[..at], text, after })
+    rest = following
+  }
+
+  strings
+}
+
+fn Quoted.place(self) -> Place {
+  after = @after else return :joined
+  match (@before.trim().bytes.last(), after.trim().bytes.first()) {
+    (some(',' | '='), some(',' | ')')) => :argument
+    (some('\{'), some('}')) => :joined
+    (some(previous), some(next)) if before_alone.has(previous) and after_alone.has(next) => :alone
+    else => :joined
   }
 }
 
-// With stars, the "s" in "icons/{}.png".format("s") would mark most of the project. Two letters may
-// still be the start of a name, as in "_".join(["fx", n]).
-fn short_names(string: Str) -> List<Text> {
-  if string.trim_chars(only_steps) == "" { return [] }
-  if string.size == 1 { [string, "{string}/"] } else { ["{string}*"] }
+fn Quoted.length(self) -> Length {
+  if @text.size > 2 { return :longer }
+  if @text.trim_chars(only_steps) == "" { :blank } else if @text.size == 1 { :one } else { :two }
 }
 
-// Follows the code that comes before a string, and returns that string's role. There's a level for
-// each bracket that's open, after the one for the whole line.
-fn role_after(code: Str, edit levels: List<Level>) -> Role {
+// Follows the code that comes before a string, and returns that string's role and whether its level
+// is unclear. There's a level for each bracket that's open, after the one for the whole line.
+fn role_after(code: Str, edit levels: List<Level>) -> (Role, Bool) {
   levels[levels.size - 1].calls_method = begins_with_method(code)
   for at in 0..code.size {
     last = levels.size - 1
@@ -123,7 +169,7 @@ fn role_after(code: Str, edit levels: List<Level>) -> Role {
 
   role = copy level.role
   if role is :first_name | :later_name { level.role = :same_name }
-  role
+  (role, level.is_unclear)
 }
 
 fn begins_with_method(code: Str) -> Bool {
