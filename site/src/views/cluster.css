@@ -26,5 +26,5 @@ kbd { border: 1px solid; background: none; box-shadow: none; color: inherit; fon
   kbd { display: none }
   header { flex-direction: column }
   .gain { text-align: start }
-  button { flex-grow: 1 }
+  .keep, .delete, .certain, .folder { flex-grow: 1 }
 }

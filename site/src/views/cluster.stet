@@ -7,6 +7,7 @@ import ../verdicts
 import ../words
 import ./files { ClusterFiles }
 import ./map { ClusterMap }
+import ./parts { DecisionButton, DoubtNote }
 
 pub view ClusterDetail(cluster: Cluster) {
   live path = Text(cleanup.project.path(cluster.lead))
@@ -48,23 +49,22 @@ fn story(cluster: Cluster) -> Text {
   "{users} to {top}, and it alone holds {held.with_noun("more file", "more files")}."
 }
 
-// The next cluster takes this one's place at once, so a double click's second half is ignored.
 view Choices(cluster: Cluster) {
   live certain = cleanup.without_doubtful(cluster.files)
   live folder = cleanup.folder_of(cluster.lead)
 
   <div class="row">
-    <button class="keep" on.click={if event.click_count < 2 { verdicts.keep(cluster.lead) }}>
+    <DecisionButton class="keep" on.press={verdicts.keep(cluster.lead)}>
       <Icon name={icons.shield_check}/>"Keep cluster" <kbd aria-hidden="true">"K"</kbd>
-    </button>
-    <button class="delete" on.click={if event.click_count < 2 { verdicts.delete(cluster.files) }}>
+    </DecisionButton>
+    <DecisionButton class="delete" on.press={verdicts.delete(cluster.files)}>
       <Icon name={icons.trash_2}/>"Delete cluster" <kbd aria-hidden="true">"D"</kbd>
-    </button>
+    </DecisionButton>
     if 0 < @certain.size < cluster.files.size {
-      <button on.click={if event.click_count < 2 { verdicts.delete(@certain) }}>
+      <DecisionButton class="certain" on.press={verdicts.delete(@certain)}>
         "Delete all but the doubtful ({words.size(cleanup.project.bytes(@certain))})"
         <kbd aria-hidden="true">"S"</kbd>
-      </button>
+      </DecisionButton>
     }
     if @folder != "" {
       <FolderChoice folder={@folder} name={paths.folder(cleanup.project.path(cluster.lead))}/>
@@ -75,14 +75,14 @@ view Choices(cluster: Cluster) {
 view FolderChoice(folder: Str, name: Str) {
   live sweep = cleanup.sweep_of(folder)
 
-  <button
+  <DecisionButton
     class="ghost folder"
     disabled={@sweep.files.is_empty()}
-    on.click={if event.click_count < 2 { verdicts.delete_folder(folder) }}
+    on.press={verdicts.delete_folder(folder)}
   >
     <Icon name={icons.folder_x}/>
     "Delete folder {name} ({words.files(@sweep.files.size)}, {words.size(@sweep.bytes)})"
-  </button>
+  </DecisionButton>
   if @sweep.spared > 0 {
     <p class="muted spared">
       "Deleting the folder leaves {words.files(@sweep.spared)} that the game, a kept file or a "
@@ -96,9 +96,7 @@ view Warning(cluster: Cluster) {
   live needed = cluster.files.count(file => cleanup.doubts[file] == :needed)
 
   if @doubtful > 0 {
-    <aside class="doubt-note">
-      <Icon name={icons.triangle_alert}/>
-      <strong>"A script might load {words.files(@doubtful)} here by a constructed name."</strong>
+    <DoubtNote summary="A script might load {words.files(@doubtful)} here by a constructed name.">
       <ul>
         for at, files in files_by_pattern(cluster) key at {
           pattern = cleanup.project.patterns[at]
@@ -113,7 +111,7 @@ view Warning(cluster: Cluster) {
           <li>"A file that matches a pattern uses {words.files(@needed)} here"</li>
         }
       </ul>
-    </aside>
+    </DoubtNote>
   }
 }
 

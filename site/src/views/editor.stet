@@ -7,6 +7,7 @@ import ../editing
 import ../input/sources { Part, Problem }
 import ../saved
 import ../words
+import ./parts { ShowMore }
 
 // One mistake may be repeated on thousands of lines, so a list of problems starts with this many.
 const first_problems = 5
@@ -124,27 +125,25 @@ view TextField(part: Part) {
 }
 
 view Problems(found: List<Problem>) {
-  var shown_count: Size = first_problems
   live errors_first =
     found.sorted_by(problem => (problem.severity != :error, problem.line else Int.max_value()))
 
-  if found.is_empty() { return }
-  <ul class="problems">
-    for at, problem in @errors_first[..min(@shown_count, found.size)] key at {
-      <li class={if problem.severity == :error { "danger" } else { "warning" }}>
-        <strong>
-          if problem.severity == :error { "Error" } else { "Warning" }
-          if problem.line is some(line) { " on line {line}" }
-        </strong>
-        ": {problem.message}"
-      </li>
+  <ShowMore items={@errors_first} at_first={first_problems}>
+    view list(shown) {
+      if shown.is_empty() { return }
+      <ul class="problems">
+        for at, problem in shown key at {
+          <li class={if problem.severity == :error { "danger" } else { "warning" }}>
+            <strong>
+              if problem.severity == :error { "Error" } else { "Warning" }
+              if problem.line is some(line) { " on line {line}" }
+            </strong>
+            ": {problem.message}"
+          </li>
+        }
+      </ul>
     }
-  </ul>
-  if found.size > @shown_count {
-    <button class="link" on.click={@shown_count *= 4}>
-      "Show more of the {found.size.with_commas()}"
-    </button>
-  }
+  </ShowMore>
 }
 
 view PatternReadings() {

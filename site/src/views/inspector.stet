@@ -8,6 +8,7 @@ import ../rules/reasons
 import ../verdicts
 import ../words
 import ./files { DoubtMark, FileLink, StandingMark, StrayMark }
+import ./parts { DoubtNote, ShowMore }
 
 // A common texture may have thousands of users, so a list starts with just this many.
 const first_listed = 12
@@ -37,7 +38,7 @@ pub view Inspector(file: Size) {
         <DoubtMark file={file}/>
         <StrayMark file={file}/>
       </p>
-      if cleanup.is_doubtful(file) { <DoubtNote file={file}/> }
+      if cleanup.is_doubtful(file) { <Doubts file={file}/> }
       <Reason file={file}/>
       <Belonging file={file}/>
       <FileList key={("users", file)} title="Used by" listed={cleanup.project.users(file)}/>
@@ -46,10 +47,8 @@ pub view Inspector(file: Size) {
   </dialog.Sheet>
 }
 
-view DoubtNote(file: Size) {
-  <aside class="doubt-note">
-    <Icon name={icons.triangle_alert}/>
-    <strong>"A script might load this file."</strong>
+view Doubts(file: Size) {
+  <DoubtNote summary="A script might load this file.">
     <ul>
       for at in cleanup.project.matches[file] {
         pattern = cleanup.project.patterns[at]
@@ -60,7 +59,7 @@ view DoubtNote(file: Size) {
       }
       if cleanup.doubts[file] == :needed { <li>"A file that matches a pattern leads to it"</li> }
     </ul>
-  </aside>
+  </DoubtNote>
 }
 
 // Whose sidecar the file is, and which sidecars it has.
@@ -146,20 +145,17 @@ view Holders(file: Size) {
 }
 
 view FileList(title: Str, listed: List<Size>, is_chain: Bool = false) {
-  var shown_count: Size = first_listed
-
   <section aria-label={title}>
     <h3 class="caption">{title}</h3>
     if listed.is_empty() { <p class="muted">"No file in the list."</p> }
-    <ul class="related" class.chain={is_chain}>
-      for file in listed[..min(@shown_count, listed.size)] {
-        <li><FileLink file={file}/><DoubtMark file={file}/><StandingMark file={file}/></li>
+    <ShowMore items={listed} at_first={first_listed}>
+      view list(shown) {
+        <ul class="related" class.chain={is_chain}>
+          for file in shown {
+            <li><FileLink file={file}/><DoubtMark file={file}/><StandingMark file={file}/></li>
+          }
+        </ul>
       }
-    </ul>
-    if listed.size > @shown_count {
-      <button class="link" on.click={@shown_count *= 4}>
-        "Show more of the {listed.size.with_commas()}"
-      </button>
-    }
+    </ShowMore>
   </section>
 }

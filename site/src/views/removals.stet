@@ -12,6 +12,7 @@ import ../scripts { Format }
 import ../verdicts
 import ../words
 import ./files { DoubtMark, FileLink }
+import ./parts { DecisionButton, DoubtNote }
 
 data Removal { step: Int, file: Size, path: Text, bytes: Size }
 Removal is fields.Fields
@@ -86,14 +87,14 @@ view RemovalCell(row: Removal, field: Text) {
       if cleanup.project.is_in_circle(row.file) { <span class="badge">"Circle"</span> }
       <DoubtMark file={row.file}/>
     </span>
-    else => <button
+    else => <DecisionButton
       class="ghost icon small"
       aria-label="Put back {paths.name(row.path)}"
       data-tip="Put back, with all that it uses"
-      on.click={if event.click_count < 2 { verdicts.put_back(row.file) }}
+      on.press={verdicts.put_back(row.file)}
     >
       <Icon name={icons.archive_restore}/>
-    </button>
+    </DecisionButton>
   }
 }
 
@@ -108,12 +109,7 @@ view Export() {
       <p>"This page never touches your files. Run a script from the top of your project."</p>
     </hgroup>
     if @doubtful > 0 {
-      <aside class="doubt-note">
-        <Icon name={icons.triangle_alert}/>
-        <strong>
-          "A script might load {words.files(@doubtful)} on this list by a constructed name."
-        </strong>
-      </aside>
+      <DoubtNote summary="A script might load {words.files(@doubtful)} on this list by a constructed name."/>
     }
     <div class="row">
       <div class="segmented" role="group" aria-label="Format">
