@@ -26,7 +26,7 @@ pub live review = Review(@project, saved.decisions)
 // out, or a later change could bring it back.
 pub live decisions = Decisions {
   kept: saved.decisions.kept,
-  deleted: paths_of(@review.removals, @project),
+  deleted: path_set(@review.removals, @project),
 }
 
 pub live place: Size = min(@chosen_place, max(@review.queue.size - 1, 0))
@@ -151,7 +151,7 @@ fn return_to(wanted: Snapshot) {
   @chosen_place = wanted.place
 }
 
-fn paths_of(files: [Size], project: Project) -> Set<Text> {
+fn path_set(files: [Size], project: Project) -> Set<Text> {
   claim are_meant(result, project, files, [])
 
   var found = Set<Text>()

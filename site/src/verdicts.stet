@@ -34,8 +34,8 @@ pub action delete(files: List<Size>) {
   var chosen = copy files
   if files.any(file => cleanup.is_doubtful(file)) {
     // While the question is open, another tab could renumber the files or give them sidecars.
-    asked_about = paths_of(files)
-    if not await confirm_doubtful(files) or paths_of(files) != asked_about { return }
+    asked_about = current_paths(files)
+    if not await confirm_doubtful(files) or current_paths(files) != asked_about { return }
     chosen = cleanup.project.sidecars.family(files).keys()
   }
 
@@ -82,7 +82,8 @@ fn confirm_doubtful(files: [Size]) -> Bool {
   )
 }
 
-fn paths_of(files: [Size]) -> List<Text?> {
+// A position gives none if it's past the end of a newer file list.
+fn current_paths(files: [Size]) -> List<Text?> {
   files.map(file => cleanup.project.assets.get(file)?.path)
 }
 

@@ -124,7 +124,7 @@ pub fn Project.users(self, file: Size) -> List<Size> {
 }
 
 // The folders that this is the sidecar of, as the files in them spell them.
-pub fn Project.folders_of(self, sidecar: Size) -> List<Text> {
+pub fn Project.owning_folders(self, sidecar: Size) -> List<Text> {
   inside = @sidecars.of_folders.sources[sidecar]
 
   // A sidecar is beside its folder, unless its whole name is an ending.

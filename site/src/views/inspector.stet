@@ -70,7 +70,7 @@ view Belonging(file: Size) {
     <p>"It has a sidecar's ending, but the rest of its path is no listed file or folder."</p>
   }
 
-  for folder in cleanup.project.folders_of(file) {
+  for folder in cleanup.project.owning_folders(file) {
     <p>"This is the sidecar of the folder {folder}, and every file in there uses it."</p>
   }
 
