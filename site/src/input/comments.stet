@@ -56,7 +56,16 @@ fn without_comments(part: Part, pasted: Str) -> List<Line> {
       .filter(text => text != "")
       .filter(text => not looks_like_comment(text))
 
-  all_lines_of(part, pasted).filter(line => not looks_like_comment(line.text))
+  var lines = List<Line>()
+  written = all_lines_of(part, pasted)
+  for at, line in written {
+    invariant lines.map(it => it.text)
+      == written[..at].map(it => it.text).filter(text => not looks_like_comment(text))
+
+    if not looks_like_comment(line.text) { lines.push(line) }
+  }
+
+  lines
 }
 
 expect file_lines("\u{feff}# note\r\n\r\n #a.png \r\n").map(it => (it.number, it.text))
