@@ -1,21 +1,11 @@
 // Which files the game might load, though no reference says so.
-import ./project { Project, is_matched }
+import ./project { Project }
 
 // A `matched` file fits a loading pattern. If that were loaded, the `needed` files would be too.
 pub type Doubt = clear | matched | needed
 
 pub fn find(project: Project) -> List<Doubt> {
   claim result.size == project.file_count()
-  claim every file in 0..result.size {
-    (result[file] == :matched) == is_matched(project.patterns, project.assets[file].path)
-  }
-
-  claim every from in 0..result.size {
-    if result[from] != :clear {
-      every to in project.links.targets[from] { result[to] != :clear }
-    }
-  }
-
   claim every file, doubt in result {
     (doubt == :matched) == project.has_match(file) and (doubt != :clear) == project.might_load(file)
   }

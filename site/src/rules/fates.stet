@@ -22,17 +22,12 @@ pub spec fn are_consistent(project: Project, fates: [Fate]) -> Bool {
 
 pub fn decide(project: Project, choices: [Choice]) -> List<Fate> {
   require choices.size == project.file_count()
+
+  // The claims below imply all of this but the result's size. `Review.new` needs it in this form,
+  // for `clusters.queue`, `chain_is_protected` and `sidecars_share_fates`.
   claim are_consistent(project, result)
-  claim every file in 0..result.size {
-    if project.assets[file].is_shipped or choices[file] == :keep { result[file].is_protected() }
-  }
 
-  // Nothing is deleted unless someone chose to delete it.
-  claim every file in 0..result.size {
-    if result[file] == :deleted { choices[file] == :delete }
-  }
-
-  // Nothing is protected without a reason, and a deletion is only refused for one.
+  // A file is protected just when a shipped or kept file leads to it, or is that file.
   claim every file in 0..result.size {
     result[file].is_protected() == any from in 0..result.size {
       (project.assets[from].is_shipped or choices[from] == :keep)
@@ -40,6 +35,7 @@ pub fn decide(project: Project, choices: [Choice]) -> List<Fate> {
     }
   }
 
+  // Any other is deleted just when that was chosen for it, and for all that lead to it.
   claim every file in 0..result.size {
     (result[file] == :deleted)
       == (not result[file].is_protected() and every from in 0..result.size {
