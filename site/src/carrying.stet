@@ -26,8 +26,8 @@ task update_older_paths {
   if updated != saved.decisions { saved.set_decisions(updated) }
 }
 
-// The deletions that a build of this project would forget. app.stet's claim is proved from
-// this one's, since the prover can't follow `carried` and the search together.
+// The deletions that a build of this project would forget. The claim and the step are here for
+// app.stet's claim about builds, whose proof is near the prover's limit.
 pub fn unlisted_deletions(newer: Project) -> List<Text> {
   claim result.is_empty() == every path in @carried.deleted { newer.lists(path) }
 

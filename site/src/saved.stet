@@ -37,8 +37,8 @@ live stored_decisions = storage.records<Decisions>("decisions", on.outside_chang
 
 var has_forgotten = false
 
-// The facts about the lists are gathered here, and then weighed by a plain function, for
-// the prover's sake: with this state read inside `and` or `or`, it can't prove app.stet's claims.
+// These are gathered here and weighed by a plain function, for the prover's sake. The page's proofs
+// are near its limit, and some fail if `origin` reads this state inside `and` or `or`.
 pub live findings = Findings {
   is_record_damaged: @stored_sources.unreadable.has(record),
   is_record_intact: @stored_sources.all.has(record),
