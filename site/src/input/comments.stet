@@ -6,8 +6,22 @@ import ./sources { Line, Part, Problem, all_lines_of }
 
 pub fn looks_like_comment(text: Str) -> Bool { text == "#" or text.starts_with("# ") }
 
-// In the file list, such a line is never read, but it's an error if it could be a path and a size.
-pub fn file_lines(pasted: Str) -> List<Line> { without_comments(:files, pasted) }
+// These are all the lines that aren't blank, but for the comments if the list has any.
+spec fn are_all_but_comments(lines: [Line], pasted: Str, has_comments: Bool) -> Bool {
+  lines.map(line => line.text)
+    == pasted.trim_prefix("\u{feff}")
+      .lines()
+      .map(whole => whole.trim())
+      .filter(text => text != "")
+      .filter(text => not (has_comments and looks_like_comment(text)))
+}
+
+// In the file list, a comment is never read, but it's an error if it could be a path and a size.
+pub fn file_lines(pasted: Str) -> List<Line> {
+  claim are_all_but_comments(result, pasted, true)
+
+  without_comments(:files, pasted)
+}
 
 pub fn file_like_errors(pasted: Str) -> List<Problem> {
   all_lines_of(:files, pasted)
@@ -16,7 +30,11 @@ pub fn file_like_errors(pasted: Str) -> List<Problem> {
 }
 
 // An ending names no file, so that list always has comments.
-pub fn ending_lines(pasted: Str) -> List<Line> { without_comments(:endings, pasted) }
+pub fn ending_lines(pasted: Str) -> List<Line> {
+  claim are_all_but_comments(result, pasted, true)
+
+  without_comments(:endings, pasted)
+}
 
 // A line of the other three lists may start with a listed name. So they have no comments if a file
 // or folder at the top has a name that looks like one. `clashing_name` is the first of those.
@@ -35,12 +53,7 @@ pub fn top_name(path: Str) -> Str { path.trim_prefix("/").cut('/').0.trim() }
 
 // The lines to read in the references, the shipped files or the patterns.
 pub fn Comments.lines_of(self, part: Part, pasted: Str) -> List<Line> {
-  claim result.map(line => line.text)
-    == pasted.trim_prefix("\u{feff}")
-      .lines()
-      .map(whole => whole.trim())
-      .filter(text => text != "")
-      .filter(text => @clashing_name is not none or not looks_like_comment(text))
+  claim are_all_but_comments(result, pasted, @clashing_name is none)
 
   name = @clashing_name else return without_comments(part, pasted)
   error_note = " This list has no comments, since “{name}” is a name in the file list."
@@ -49,12 +62,7 @@ pub fn Comments.lines_of(self, part: Part, pasted: Str) -> List<Line> {
 }
 
 fn without_comments(part: Part, pasted: Str) -> List<Line> {
-  claim result.map(line => line.text)
-    == pasted.trim_prefix("\u{feff}")
-      .lines()
-      .map(whole => whole.trim())
-      .filter(text => text != "")
-      .filter(text => not looks_like_comment(text))
+  claim are_all_but_comments(result, pasted, true)
 
   var lines = List<Line>()
   written = all_lines_of(part, pasted)
